@@ -1,0 +1,51 @@
+// Reads the words of a list, in the form in which they go into boxes.
+import unicode
+
+// A word's letters, in capitals, one for each box.
+pub type Word = List<Char>
+
+pub data Entry {
+  text: Text,  // This is the word in capitals, with any apostrophes and hyphens.
+  letters: Word,
+}
+
+// Returns false for a word such as DON'T, which boxes of letters would misspell.
+pub fn Entry.has_only_letters(self) -> Bool { @text.char_count() == @letters.size }
+
+pub fn spell(letters: [Char]) -> Text {
+  var text = ""
+  for letter in letters { text.push_char(letter) }
+  text
+}
+
+// Returns the text in capitals, with accents joined to their letters and without invisible
+// characters, so that words which look alike compare equal.
+pub fn capitals(text: Str) -> Text {
+  visible = text.char_list().filter(c => not unicode.is_default_ignorable(c))
+  unicode.nfc(unicode.upper(spell(visible)))
+}
+
+pub fn letters_of(text: Str) -> Word { capitals(text).char_list().filter(unicode.is_letter) }
+
+fn is_joiner(c: Char) -> Bool { c is '\'' | '’' | '-' | '‐' | '‑' }
+
+// Digits and marks count, so that "2nd" stays whole and isn't read as the word ND.
+fn is_in_word(c: Char) -> Bool {
+  unicode.is_letter(c) or is_joiner(c) or c.is_digit() or unicode.category(c).label.starts_with("M")
+}
+
+// Returns the list's words in order, with any repeats. Lines, spaces, commas and other punctuation
+// all separate words.
+pub fn parse_list(list: Str) -> List<Entry> {
+  var entries = List<Entry>()
+  for line in list.lines() {
+    in_capitals = capitals(line)
+    for piece in unicode.split_where(in_capitals, c => not is_in_word(c)) {
+      text = unicode.trim_where(piece, is_joiner)
+      letters = text.char_list().filter(unicode.is_letter)
+      if not letters.is_empty() { entries.push(Entry { text, letters }) }
+    }
+  }
+
+  entries
+}

@@ -1,0 +1,24 @@
+fn texts(list: Str) -> List<Text> { parse_list(list).map(entry => entry.text) }
+
+test "words are split at lines, spaces and punctuation" {
+  expect texts("cat\r\nDog, fish;bird\n\n1. 'owl'\n- hen")
+    == ["CAT", "DOG", "FISH", "BIRD", "OWL", "HEN"]
+  expect texts(" \n12 --").is_empty()
+}
+
+test "words that look alike are equal" {
+  expect texts("\u{feff}café cafe\u{301} CA\u{ad}FÉ") == ["CAFÉ", "CAFÉ", "CAFÉ"]
+  expect letters_of("niño").size == 4
+}
+
+test "a word with other characters stays whole, and is known by its letters" {
+  entries = parse_list("don't x-ray 2nd किताब plain")
+  expect entries.map(entry => entry.has_only_letters()) == [false, false, false, false, true]
+  expect entries[0].letters == letters_of("dont")
+}
+
+test "any text gives only words of letters" (list: Text) {
+  for entry in parse_list(list) {
+    expect not entry.letters.is_empty() and entry.letters.all(unicode.is_letter)
+  }
+}

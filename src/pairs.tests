@@ -13,9 +13,12 @@ test "what looks pronounceable depends on the dictionary" {
   expect learned("lbakc lbue lbend sokc").prefers("lbokc", "block")
 }
 
-test "it learns how words begin and end" {
-  expect learned("ax ay").prefers("ab", "ba")
-  expect learned("xa ya").prefers("ba", "ab")
+test "a pair that closes words isn't thought to open them" {
+  expect learned("tent hunt mint").prefers("oont", "ntoo")
+}
+
+test "a run of consonants is awkward, even if each pair in it is known" {
+  expect learned("alkyl acknow until élan banana").prefers("alékanat", "aaélknta")
 }
 
 test "letters that it never saw have a finite score" {

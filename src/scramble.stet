@@ -1,0 +1,83 @@
+// Shuffles a word so that it looks pronounceable, but not like itself.
+import random { Rng }
+import ./pairs { Pairs }
+import ./words { Word }
+
+// What each trace of the real word costs, on the scale of `Pairs.awkwardness`, where one pair that
+// the dictionary never has costs about 7.
+const cost_of_kept_pair = 5.0
+const cost_of_reversed_pair = 1.0
+const cost_of_letter_in_place = 3.0
+const extra_cost_of_first_letter = 10.0  // Readers recognize a word mostly by how it begins.
+
+// The search is simulated annealing, run a few times from different random orders.
+const restarts = 6
+const swaps_per_letter = 60
+const starting_temperature = 4.0
+
+pub fn can_scramble(word: [Char]) -> Bool { word.any(letter => letter != word[0]) }
+
+// Returns the best order of the word's letters that it finds, which is never the word itself.
+pub fn scramble(word: [Char], pairs: Pairs, edit rng: Rng) -> Word {
+  require can_scramble(word)
+  claim is_permutation(result, word)
+  claim result != word
+
+  judge = Judge(word, pairs)
+  var best = copy word
+  best.swap(0, word.find_where(letter => letter != word[0]) else panic("the letters differ"))
+  var best_cost = judge.cost(best)
+
+  swaps = swaps_per_letter * word.size
+  for _ in 0..restarts {
+    var order = copy word
+    rng.shuffle(edit order)
+    var cost = judge.cost(order)
+    for swaps_left in reverse 0..swaps {
+      i = rng.below(order.size)
+      j = rng.below(order.size)
+      order.swap(i, j)
+      new_cost = judge.cost(order)
+      if new_cost < best_cost and order != word {
+        best = order
+        best_cost = new_cost
+      }
+
+      temperature = starting_temperature * F64(swaps_left + 1) / F64(swaps)
+      if rng.float() < ((cost - new_cost) / temperature).exp() {
+        cost = new_cost
+      } else {
+        order.swap(i, j)
+      }
+    }
+  }
+
+  best
+}
+
+// Scores the orders of one word's letters.
+type Judge { word: [Char], neighbors: Set<(Char, Char)>, pairs: read Pairs }
+
+fn Judge.new(word: [Char], pairs: Pairs) -> Judge {
+  var neighbors = Set<(Char, Char)>()
+  for i in 1..word.size { neighbors.add((word[i - 1], word[i])) }
+  Judge { word, neighbors, pairs }
+}
+
+fn Judge.cost(self, order: [Char]) -> F64 { @pairs.awkwardness(order) + @resemblance(order) }
+
+// Returns how much of the real word still shows in this order of its letters.
+fn Judge.resemblance(self, order: [Char]) -> F64 {
+  var total = if order[0] == @word[0] { extra_cost_of_first_letter } else { 0.0 }
+  for i, letter in order {
+    if letter == @word[i] { total += cost_of_letter_in_place }
+    if i == 0 { continue }
+    if @neighbors.has((order[i - 1], letter)) {
+      total += cost_of_kept_pair
+    } else if @neighbors.has((letter, order[i - 1])) {
+      total += cost_of_reversed_pair
+    }
+  }
+
+  total
+}

@@ -1,0 +1,45 @@
+import ./words { letters_of, spell }
+
+const dictionary: Str = embed "../samples/dictionary.txt"
+const spelling: Str = embed "../samples/spelling.txt"
+
+fn words_in(list: Str) -> List<Word> { words.parse_list(list).map(entry => entry.letters) }
+
+fn scrambled(word: Str, pairs: Pairs, seed: Int = 1) -> Word {
+  var rng = random.new(seed)
+  scramble(letters_of(word), pairs, edit rng)
+}
+
+test "the sample words are broken up, and are easier to say than most random shuffles" {
+  pairs = Pairs.learn(words_in(dictionary))
+  var rng = random.new(1)
+  for word in words_in(spelling) {
+    order = scramble(word, pairs, edit rng)
+    expect order.sorted() == word.sorted()
+    expect order[0] != word[0]
+    for i in 0..=order.size - 3 { expect not spell(word).contains(spell(order[i..i + 3])) }
+
+    var easier = 0, shuffle = copy word
+    for _ in 0..200 {
+      rng.shuffle(edit shuffle)
+      if pairs.awkwardness(shuffle) < pairs.awkwardness(order) { easier += 1 }
+    }
+
+    expect easier < 40
+  }
+}
+
+test "the dictionary decides between equally good disguises" {
+  expect spell(scrambled("abcd", Pairs.learn(words_in("bdxx xdax xxac")))) == "BDAC"
+  expect spell(scrambled("abcd", Pairs.learn(words_in("caxx xadx xxdb")))) == "CADB"
+}
+
+test "a word with few orders still changes" (seed: u8) {
+  pairs = Pairs.learn(words_in("at egg"))
+  expect spell(scrambled("at", pairs, seed)) == "TA"
+  expect spell(scrambled("egg", pairs, seed)) is "GEG" | "GGE"
+}
+
+test "a word of one letter, or of one letter repeated, can't be scrambled" {
+  expect not can_scramble(letters_of(each("", "a", "zzz")))
+}

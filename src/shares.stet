@@ -7,14 +7,14 @@ pub type Shares {
   givers: List<Size>,  // For each letter of the answer, the index of the word that supplies it.
 }
 
-// Takes each letter from the earliest word that can spare it. The words must have all the answer's
-// letters between them.
-pub fn Shares.new(words: [Word], answer: [Char]) -> Shares {
+// Shares the answer among the words at the indexes `starters`, which must have all its letters.
+pub fn Shares.new(words: [Word], answer: [Char], starters: [Size]) -> Shares {
+  from words, answer
+
   var shares = Shares { words, answer, givers: [] }
   for letter in answer {
-    var giver = 0
-    while not shares.has_spare(giver, letter) { giver += 1 }
-    shares.givers.push(giver)
+    giver = starters.first_where(word => shares.has_spare(word, letter))
+    shares.givers.push(giver else panic("the starters have all the answer's letters"))
   }
 
   shares

@@ -3,7 +3,7 @@ import ./words { letters_of, spell }
 fn shared_out(list: Str, answer: Str, max_words: Size = 99) -> List<Text> {
   candidates = words.parse_list(list).map(entry => entry.letters)
   letters = letters_of(answer)
-  var shares = Shares(candidates, letters)
+  var shares = Shares(candidates, letters, List.filled_by(candidates.size, word => word))
   shares.spread(max_words)
   List.filled_by(candidates.size, word => spell(shares.of(word).sorted()))
 }

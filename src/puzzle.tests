@@ -1,0 +1,101 @@
+import ./words { letters_of, parse_list, spell }
+
+fn request_for(
+  spelling: Str,
+  dictionary: Str,
+  answer: Str,
+  max_words: Size = 99,
+  seed: Int = 1,
+) -> Request {
+  Request {
+    spelling: parse_list(spelling),
+    dictionary: parse_list(dictionary).map(entry => entry.letters),
+    answer: letters_of(answer),
+    max_words,
+    seed,
+  }
+}
+
+fn words_of(puzzle: Puzzle) -> List<Text> { puzzle.rows.map(row => spell(row.word)).sorted() }
+
+test "a word with an anagram in either list isn't used" {
+  expect words_of(make(request_for("listen lemon melon tent", "silent", "net"))) == ["TENT"]
+}
+
+test "it names the letters that the usable words lack" {
+  expect make(request_for("zoo lemon", "melon", "ooze oil")) fails NoPuzzle {
+    obstacle: :lacks_letters(['E', 'I', 'L', 'O']),
+    ..,
+  }
+}
+
+test "it uses as many words as it may, and says when that's too few" {
+  expect make(request_for("cat hat bat mat", "dog", "tata")).rows.size == 4
+  expect make(request_for("cat hat bat mat", "dog", "tata", max_words: 2)).rows.size == 2
+  expect make(request_for("cat hat bat mat", "dog", "tata", max_words: 1)) fails NoPuzzle {
+    obstacle: :needs_more_words,
+    ..,
+  }
+}
+
+test "the circles don't simply read as the answer" (seed: u8) {
+  expect spell(circled(make(request_for("sun dog", "cat", "no", seed: seed)).rows)) == "ON"
+}
+
+// Returns the most words that any puzzle can have, by trying every word for every letter.
+fn most_words(fair_words: [Word], answer: [Char], max_words: Int, givers: [Int] = []) -> Int? {
+  used = Set.of(givers).size
+  if used > max_words { return none }
+  if givers.size == answer.size { return used }
+
+  letter = answer[givers.size]
+  var counts = List<Int>()
+  for i, word in fair_words {
+    given = List.filled_by(givers.size, j => j).count(j => givers[j] == i and answer[j] == letter)
+    if given == word.count(own => own == letter) { continue }
+    if most_words(fair_words, answer, max_words, givers + [i]) is some(count) { counts.push(count) }
+  }
+
+  counts.max()
+}
+
+// Few letters make anagrams, repeats and shortages common.
+fn random_words(count: Int, edit rng: Rng) -> Text {
+  alphabet = letters_of("abcde")
+  List
+    .filled_by(count, _ => spell(List.filled_by(1 + rng.below(5), _ => alphabet[rng.below(5)])))
+    .join(" ")
+}
+
+test "it keeps every rule, and uses as many words as a search of all puzzles can" (seed: u32) {
+  var rng = random.new(seed)
+  spelling = random_words(1 + rng.below(7), edit rng)
+  dictionary = random_words(10, edit rng)
+  request = request_for(spelling, dictionary, random_words(1, edit rng), 1 + rng.below(5), seed)
+
+  listed = "{spelling} {dictionary}".words().map(word => word.char_list())
+  fair_words = Set.of(spelling.words().map(word => word.char_list())).keys().filter(word => {
+    Set.of(word).size > 1 and listed.all(other => other == word or other.sorted() != word.sorted())
+  })
+
+  expected = most_words(fair_words, request.answer, request.max_words)
+
+  puzzle = make(request) catch refusal {
+    expect expected is none
+    is_possible = most_words(fair_words, request.answer, 99) is not none
+    expect (refusal.obstacle is :needs_more_words) == is_possible
+    return
+  }
+
+  expect expected == puzzle.rows.size
+  var letters = List<Char>()
+  for row in puzzle.rows {
+    expect fair_words.has(row.word) and row.circles.has(true)
+    expect row.scramble.sorted() == row.word.sorted() and not listed.has(row.scramble)
+    for i, is_circled in row.circles {
+      if is_circled { letters.push(row.word[i]) }
+    }
+  }
+
+  expect letters.sorted() == request.answer.sorted()
+}

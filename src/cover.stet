@@ -16,7 +16,7 @@ data Offer { word: Size, letters: List<Char> }
 
 // Returns the indexes of at most `max_words` words that supply the answer, or none if no such words
 // exist. Between equally useful words, it prefers the earlier.
-pub fn find(words: [Word], answer: [Char], max_words: Size) -> List<Size>? {
+pub fn find(words: [Word], answer: [Char], max_words: Int) -> List<Size>? {
   search(
     List.filled_by(words.size, word => Offer { word, letters: words[word] }),
     answer,
@@ -25,7 +25,7 @@ pub fn find(words: [Word], answer: [Char], max_words: Size) -> List<Size>? {
 }
 
 // This is a set cover, so the search backtracks. It gives up on a branch only when that can't work.
-fn search(earlier_offers: [Offer], needed: [Char], room: Size) -> List<Size>? {
+fn search(earlier_offers: [Offer], needed: [Char], room: Int) -> List<Size>? {
   if needed.is_empty() { return List<Size>() }
 
   var offers = earlier_offers.filter_map(offer => offer.toward(needed))

@@ -12,7 +12,7 @@ pub data Request {
   spelling: List<Entry>,
   dictionary: List<Word>,
   answer: Word,
-  max_words: Size,
+  max_words: Int,
   seed: Int,
 }
 
@@ -98,7 +98,7 @@ pub fn make(request: Request) -> Puzzle {
   Puzzle { rows, left_out: screened.left_out }
 }
 
-fn share_out(pool: [Word], answer: [Char], max_words: Size) -> Shares {
+fn share_out(pool: [Word], answer: [Char], max_words: Int) -> Shares {
   missing = cover.lacking(answer, pool.flat_map(word => word))
   if not missing.is_empty() { fail Obstacle.lacks_letters(missing.sorted()) }
 

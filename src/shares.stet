@@ -35,7 +35,7 @@ pub fn Shares.contributors(self) -> List<Size> { Set.of(@givers).keys().sorted()
 
 // Brings in more words, earliest first, until there are `max_words` or no more can have a letter.
 // Then it evens out their shares as far as their letters allow.
-pub fn Shares.spread(edit self, max_words: Size) {
+pub fn Shares.spread(edit self, max_words: Int) {
   var count = @contributors().size
   for word in 0..@words.size {
     if count >= min(max_words, @answer.size) { break }

@@ -1,0 +1,28 @@
+// Words a puzzle, or the reason that there isn't one, for the teacher.
+import unicode
+import ./puzzle { Obstacle, Row }
+import ./words { spell }
+
+// Returns a line for each row, with its scramble and its word. Circled letters are in parentheses.
+pub fn summary(rows: [Row]) -> Text {
+  unicode.format_table(rows.map(row => [spell(row.scramble), marked(row)]), [:left, :left])
+}
+
+fn marked(row: Row) -> Text {
+  var text = ""
+  for i, letter in row.word {
+    text.add(if row.circles[i] { "({letter})" } else { "{letter}" })
+  }
+
+  text
+}
+
+pub fn explain(obstacle: Obstacle) -> Text {
+  match obstacle {
+    :lacks_letters(letters) => {
+      list = letters.map(letter => "{letter}").join(", ")
+      "the answer needs letters that the usable words can't supply: {list}"
+    }
+    :needs_more_words => "so few words can't supply the answer's letters: raise --max-words"
+  }
+}

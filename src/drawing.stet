@@ -1,0 +1,80 @@
+// Pieces of SVG that know their size, so that they can be stacked and fitted to a page.
+import markup
+import unicode
+import unicode/wrapping
+
+// The markup's origin is its top left corner. Sizes are in points.
+pub data Drawing { width: F64, height: F64, parts: List<Html> = [] }
+
+pub fn number(value: F64) -> Text { value.to_fixed(3).without_trailing_zeros() }
+
+// Draws `other` with its top left corner at (x, y).
+pub fn Drawing.place(edit self, other: Drawing, x: F64, y: F64, scale: F64 = 1.0) {
+  @parts.push("""
+    <g transform="translate({number(x)} {number(y)}) scale({scale})">
+    {other.parts}</g>
+
+    """)
+}
+
+// Returns the largest scale, up to `limit`, at which this fits in a space of the given size.
+pub fn Drawing.scale_to_fit(self, width: F64, height: F64, limit: F64 = 1.0) -> F64 {
+  min(limit, min(width / @width, height / @height))
+}
+
+// Draws `other` at this scale, centered from left to right, with its top at y.
+pub fn Drawing.place_centered(edit self, other: Drawing, y: F64, scale: F64 = 1.0) {
+  @place(other, (@width - other.width * scale) / 2.0, y, scale)
+}
+
+// Puts the drawings one below another, centered.
+pub fn stack(items: [Drawing], gap: F64) -> Drawing {
+  var whole = Drawing { width: items.map(item => item.width).max() else 0.0, height: 0.0 }
+  for i, item in items {
+    if i > 0 { whole.height += gap }
+    whole.place_centered(item, whole.height)
+    whole.height += item.height
+  }
+
+  whole
+}
+
+// Puts the drawings from left to right, and starts a new centered line at `max_width`.
+pub fn flow(items: [Drawing], max_width: F64, gap: F64, line_gap: F64) -> Drawing {
+  var lines = List<Drawing>()
+  for item in items {
+    if edit lines.last() is some(line) and line.width + gap + item.width <= max_width {
+      line.place(item, line.width + gap, 0.0)
+      line.width += gap + item.width
+      line.height = max(line.height, item.height)
+    } else {
+      lines.push(item)
+    }
+  }
+
+  stack(lines, line_gap)
+}
+
+// Draws centered lines of text, broken at spaces. A word that's too long makes the drawing wider.
+pub fn paragraph(text: Str, size: F64, max_width: F64, weight: Str = "normal") -> Drawing {
+  rows = wrapping.at_spaces(text, max_width, piece => text_width(piece, size))
+  stack(rows.map(row => text_line(row, size, weight)), 0.0)
+}
+
+fn text_line(text: Str, size: F64, weight: Str) -> Drawing {
+  width = text_width(text, size)
+  line: Html = """
+    <text x="{number(width / 2.0)}" y="{number(size)}" font-size="{number(size)}" font-weight="{weight}">{text}</text>
+
+    """
+  Drawing { width, height: size * 1.3, parts: [line] }
+}
+
+// The viewer chooses the font, so this is a generous estimate for bold Helvetica.
+fn text_width(text: Str, size: F64) -> F64 {
+  size * text.char_list().sum(c => match c {
+    ' ' | 'i' | 'j' | 'l' | 'I' | '.' | ',' | '\'' => 0.3
+    'm' | 'w' | 'M' | 'W' | '@' | '%' | '—' => 1.0
+    else => F64(unicode.char_width(c)) * if unicode.is_upper(c) { 0.78 } else { 0.6 }
+  })
+}

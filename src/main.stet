@@ -1,29 +1,37 @@
-// The command: reads the teacher's lists, makes a puzzle and prints it.
+// The command: reads the teacher's lists, makes a puzzle, and saves its worksheet and key.
 import cli
 import io
 import system
 import ./puzzle { Request, Row }
 import ./report
 import ./screening { LeftOut }
+import ./sheet { Sheet }
 import ./words { Entry }
 
 // Makes a word scramble whose circled letters supply a riddle's answer.
 data Options {
-  words: cli.File,        // the spelling words
-  dictionary: cli.File,   // a larger list, for ruling out anagrams and learning letter pairs
-  answer: Answer,         // the riddle's answer
+  words: cli.File,  // the spelling words
+  dictionary: cli.File,  // a larger list, for ruling out anagrams and learning letter pairs
+  riddle: Riddle,  // the riddle's question
+  answer: Answer,  // the riddle's answer
+  out: cli.File,  // the folder to save worksheet.svg and key.svg in
+  title: Text = "Word Scramble",  // the sheet's heading
   max_words: WordCount?,  // use at most this many words (default: as many as can give a letter)
-  seed: Int = 1,          // another number gives another sheet
+  seed: Int = 1,  // another number gives another sheet
 }
 
 Options is cli.Cli {
   words as "-w --words FILE",
   dictionary as "-d --dictionary FILE",
+  riddle as "-r --riddle TEXT",
   answer as "-a --answer TEXT",
+  out as "-o --out FOLDER",
+  title as "-t --title TEXT",
   max_words as "-n --max-words N",
   seed as "-s --seed N"
 }
 
+type Riddle = Text where not it.is_blank(), "is blank"
 type Answer = Text where not words.letters_of(it).is_empty(), "has no letters"
 type WordCount = Int where it >= 1, "must be at least 1"
 
@@ -68,9 +76,23 @@ fn make_rows(options: Options) -> List<Row> {
   made.rows
 }
 
+// The old key goes first and the new one comes last, so that a run that's cut short never leaves a
+// worksheet beside another puzzle's key. The lock does the same for two runs at once.
+fn save(sheet: Sheet, folder: Path) {
+  io.make_folders(folder)
+  _lock = io.lock("{folder}/")
+  io.remove("{folder}/key.svg")
+  io.save("{folder}/worksheet.svg", sheet.svg(:worksheet))
+  io.save("{folder}/key.svg", sheet.svg(:key))
+}
+
 fn run(options: Options) {
   rows = make_rows(options)
-  io.write_stdout(report.summary(rows)) catch e {
+  sheet = Sheet { title: options.title, riddle: options.riddle, answer: options.answer, rows }
+  {
+    save(sheet, options.out.path())
+    io.write_stdout(report.summary(sheet.rows))
+  } catch e {
     fail Failure { trouble: :lost_output, message: "{e}" }
   }
 }

@@ -1,12 +1,16 @@
 // These tests run the real main on a simulated machine.
-import server/scenarios { CommandResult, run_command, write_file }
+import server/scenarios { CommandResult, check_concurrent, read_file, run_command, write_file }
 
 fn with_tool(scene: fn()) {
   files: List<(Str, [u8])> = [("words", "frog\nlemon\nsun\n"), ("dict", "melon golf for nut us\n")]
   scenarios.run(main, autostart: false, files: files, scene)
 }
 
-fn run_with(options: Str) -> CommandResult { run_command("-w words -d dict {options}") }
+const usual = "-w words -d dict -r 'Who?' -o out"
+
+fn run_with(options: Str) -> CommandResult { run_command("{usual} {options}") }
+
+fn saved() -> (Text?, Text?) { (read_file("out/worksheet.svg"), read_file("out/key.svg")) }
 
 const lemon_note = "left out LEMON: its letters also spell MELON\n"
 
@@ -24,6 +28,7 @@ test "it says why there's no puzzle" with scenarios {
 
     too_few = "scramble: so few words can't supply the answer's letters: raise --max-words\n"
     expect run_with("-a fun -n 1") == CommandResult { exit_code: 1, stderr: lemon_note + too_few }
+    expect saved() == (none, none)
   })
 }
 
@@ -36,11 +41,50 @@ test "it refuses bad options and lists" with scenarios {
   with_tool(() => {
     expect_refusal(run_with("-a '42!'"), "--answer: has no letters")
     expect_refusal(run_with("-a fun -n 0"), "--max-words: must be at least 1")
-    expect_refusal(run_command("-w x -d dict -a fun"), "\"x\": no such file or folder")
+    expect_refusal(
+      run_command("-w x -d dict -r Who -a fun -o out"),
+      "\"x\": no such file or folder",
+    )
+    expect_refusal(run_command("-w words -d dict -r ' ' -a fun -o out"), "--riddle: is blank")
 
     write_file("dict", "\n")
     expect_refusal(run_with("-a fun"), "the --dictionary file has no words")
     write_file("words", [0xff, 0xfe])
     expect_refusal(run_with("-a fun"), "UTF-8")
   })
+}
+
+test "it saves a worksheet and a key, and the same ones each time" with scenarios {
+  with_tool(() => {
+    expect run_with("-a 'For us!' -t 'Week 3'").exit_code == 0
+    (some(worksheet), some(key)) = saved() else panic("both are saved")
+    expect worksheet.contains(">Week 3<") and worksheet.contains(">Who?<")
+    expect worksheet.count("<circle") == 10 and worksheet.count("'solution'") == 0
+    expect key.count("<circle") == 10 and key.count("'solution'") == 12
+
+    expect run_with("-a 'For us!' -t 'Week 3'").exit_code == 0
+    expect saved() == (worksheet, key)
+  })
+}
+
+test "it exits with 3 if it can't save" with scenarios {
+  with_tool(() => {
+    write_file("out", "a file is in the way")
+    result = run_with("-a fun")
+    expect result.exit_code == 3 and result.stdout == ""
+  })
+}
+
+test "a failure never leaves a worksheet beside another puzzle's key" with scenarios {
+  with_tool(() => {
+    expect run_with("-a fun -t Old").exit_code == 0
+    result = simulate(() => run_with("-a 'For us' -t New"))
+    (some(worksheet), key) = saved() else panic("a worksheet is only ever replaced")
+    if key is some(text) { expect text.contains(">New<") == worksheet.contains(">New<") }
+    if result.exit_code == 0 { expect worksheet.contains(">New<") and key is not none }
+  })
+}
+
+test "two runs into one folder act as if one ran after the other" with scenarios {
+  with_tool(() => check_concurrent("{usual} -a fun", "{usual} -a 'For us'"))
 }

@@ -3,7 +3,11 @@
 set -eu
 samples=$(dirname "$0")/../samples
 
-"$PROGRAM" -w "$samples/spelling.txt" -d "$samples/dictionary.txt" -a 'A gummy bear' > out 2> err
-circled=$(grep -o '(.)' out | tr -d '()' | sort | tr -d '\n')
-test "$circled" = AABEGMMRUY
+"$PROGRAM" -w "$samples/spelling.txt" -d "$samples/dictionary.txt" -o sheet \
+  -r 'What do you call a bear with no teeth?' -a 'A gummy bear!' > out 2> err
+test "$(grep -o '(.)' out | tr -d '()' | sort | tr -d '\n')" = AABEGMMRUY
 grep -q 'left out LISTEN' err
+
+# Each of the answer's ten letters has a circle in a word and a circle below the riddle.
+test "$(grep -c '<circle' sheet/worksheet.svg)" = 20
+test "$(grep -c '<circle' sheet/key.svg)" = 20

@@ -17,7 +17,7 @@ const lemon_note = "left out LEMON: its letters also spell MELON\n"
 test "it prints the puzzle, and what it left out" with scenarios {
   with_tool(() => {
     expect run_with("-a 'For us!'")
-      == CommandResult { stdout: "GORF  (F)(R)(O)G\nUSN   (S)(U)N\n", stderr: lemon_note }
+      == CommandResult { stdout: "GFOR  (F)(R)(O)G\nUSN   (S)(U)N\n", stderr: lemon_note }
   })
 }
 

@@ -43,3 +43,18 @@ test "a word with few orders still changes" (seed: u8) {
 test "a word of one letter, or of one letter repeated, can't be scrambled" {
   expect not can_scramble(letters_of(each("", "a", "zzz")))
 }
+
+test "it doesn't just write the word backward" (seed: u8) {
+  expect spell(scrambled("frog", Pairs.learn(words_in("golf for")), seed)) != "GORF"
+}
+
+test "it avoids a rude word, even one that the dictionary's pairs favor" {
+  pairs = Pairs.learn(words_in(dictionary))
+  for seed in 0..20 {
+    expect not spell(scrambled("thunder", pairs, seed)).contains("TURD")
+  }
+
+  for word in words_in(dictionary).filter(word => word.size >= 4) {
+    expect not is_rude(scrambled(spell(word), pairs), rude_fragments)
+  }
+}

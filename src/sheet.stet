@@ -148,10 +148,13 @@ fn riddle_panel(riddle: Str, answer: Str, version: Version) -> Drawing {
 // Letters get circled boxes. Anything else, such as punctuation, is printed as it is.
 fn answer_word(word: Str, version: Version) -> Drawing {
   side_by_side(word.char_list().map(c => {
-    if unicode.is_letter(c) {
-      letter_box(c, true, version)
-    } else {
-      paragraph("{c}", 22.0, box, "bold")
-    }
+    if unicode.is_letter(c) { letter_box(c, true, version) } else { punctuation(c) }
   }))
+}
+
+fn punctuation(mark: Char) -> Drawing {
+  text = paragraph("{mark}", 22.0, box, "bold")
+  var padded = Drawing { width: text.width + 7.0, height: box }
+  padded.place_centered(text, 0.0)
+  padded
 }

@@ -29,7 +29,12 @@ pub type Obstacle = lacks_letters(List<Char>) | needs_more_words
 // Says why no puzzle can be made. The words that were left out often explain it.
 pub data NoPuzzle { obstacle: Obstacle, left_out: List<LeftOut> }
 
-pub fn Request.listed(self) -> List<Word> { @spelling.map(entry => entry.letters) + @dictionary }
+fn Request.listed(self) -> List<Word> {
+  claim every entry in @spelling { result.has(entry.letters) }
+  claim every word in @dictionary { result.has(word) }
+
+  @spelling.map(entry => entry.letters) + @dictionary
+}
 
 pub fn Row.circled(self) -> List<Char> {
   var letters = List<Char>()
@@ -43,12 +48,14 @@ pub fn Row.circled(self) -> List<Char> {
 // Returns the circled letters in reading order.
 pub fn circled(rows: [Row]) -> List<Char> { rows.flat_map(row => row.circled()) }
 
+// The word has no other reading, and its scramble has the same letters but isn't a listed word.
 spec fn is_fair(row: Row, listed: [Word]) -> Bool {
   has_one_reading(row.word, listed)
     and is_permutation(row.scramble, row.word)
     and not listed.has(row.scramble)
 }
 
+// Fails with NoPuzzle only if no choice of the usable words can supply the answer.
 pub fn make(request: Request) -> Puzzle {
   claim if succeeds { is_permutation(circled(result.rows), request.answer) }
   claim if succeeds {

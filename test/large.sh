@@ -1,0 +1,38 @@
+#!/bin/sh
+# Runs the built program on half a million made-up words, as both lists, and checks the puzzle's
+# rules against them.
+set -eu
+
+awk 'BEGIN {
+  srand(1)
+  letters = "EEEETTTAAAOOIINNSSHHRRDLCUMWFGYPBVK"
+  for (i = 0; i < 500000; i++) {
+    word = ""
+    for (n = 3 + int(rand() * 10); n > 0; n--) word = word substr(letters, 1 + int(rand() * 35), 1)
+    print word
+  }
+}' > list
+
+"$PROGRAM" -w list -d list -r 'Why did the scarecrow win?' -a 'Outstanding in his field' -o sheet \
+  > out 2> err
+
+python3 - <<'END'
+import re
+
+listed = set(open("list").read().split())
+readings = {}
+for word in listed:
+    readings.setdefault("".join(sorted(word)), []).append(word)
+
+rows = [line.split() for line in open("out")]
+circled = []
+for scramble, marked in rows:
+    circles = re.findall(r"\((.)\)", marked)
+    assert circles, marked
+    assert readings["".join(sorted(scramble))] == [re.sub("[()]", "", marked)], marked
+    assert scramble not in listed, scramble
+    circled += circles
+
+assert len(rows) == 21
+assert sorted(circled) == sorted("OUTSTANDINGINHISFIELD")
+END

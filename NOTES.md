@@ -12,4 +12,20 @@
 3. A word that has another anagram in either of my lists is never used.
 4. A scramble has exactly its word's letters, and is never a word in either of my lists.
 5. If my words can make a puzzle, I get one. If they can't, I'm told why.
-6. The worksheet gives away no word and no answer, and the key is that same sheet filled in.
+6. The worksheet's boxes are empty, and the key is that same sheet filled in.
+
+## Other rules
+- Case doesn't matter, and everything is shown in capitals. An accented letter is its own letter, so
+  É can't supply an E.
+- A spelling word with an apostrophe, a hyphen or a digit is left out, since boxes would misspell
+  it. In either list such a word still counts by its letters, so IT'S rules out SIT.
+- A phrase such as "ice cream" is read as two words. A list with no words is refused.
+- A word whose letters have only one order, or that has none of the answer's letters, is left out.
+- Only the answer's letters get boxes. Its digits and punctuation are printed as they are.
+- Circles are spread as evenly over the chosen words as their letters allow.
+- If the circles would spell the answer in reading order, the words are listed in reverse.
+- Letter pairs are learned from the dictionary alone. Runs of three vowels or consonants are avoided
+  too, where the vowels are A, E, I, O, U and Y, with or without accents.
+- The same lists, options and seed always give the same sheet.
+- A sheet is always one US Letter page, and shrinks its boxes to fit.
+- A run replaces the worksheet and key in its folder. If there's no puzzle, it leaves them alone.

@@ -63,5 +63,7 @@ test "the key is the worksheet with its boxes filled, under another masthead" {
 test "any title, riddle and answer give well-formed XML" (title: Text, riddle: Text, answer: Text) {
   svg = Sheet { ..sample(), title, riddle, answer: "a" + answer }.svg(each(Version.all))
   _ = xml.read_all(svg, xml.Limits {})
-  expect not svg.contains("scale(NaN)") and not svg.contains("scale(-")
+  for line in svg.lines().filter(line => line.starts_with("<g transform")) {
+    expect not line.contains("scale(NaN)") and not line.contains("scale(-")
+  }
 }

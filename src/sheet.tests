@@ -1,4 +1,3 @@
-import xml
 import ./words { letters_of }
 
 fn row_of(word: Str, scramble: Str, circled: [Int]) -> Row {
@@ -60,9 +59,29 @@ test "the key is the worksheet with its boxes filled, under another masthead" {
   expect key.lines().filter(line => not line.contains("class='solution'")) == worksheet.lines()
 }
 
+// Checks that the tags nest, and that there's no character or entity that XML forbids.
+fn expect_well_formed(svg: Str) {
+  var open_tags = List<Str>()
+  for piece in svg.split('<').list()[1..] {
+    (tag, some(_)) = piece.cut('>') else panic("a tag isn't closed")
+    if tag.strip_prefix("/") is some(name) {
+      expect open_tags.pop() == name
+    } else if not tag.ends_with("/") {
+      open_tags.push(tag.cut(' ').0)
+    }
+  }
+
+  expect open_tags.is_empty()
+  expect svg.char_list()
+    .all(c => (c >= ' ' or c is '\n' | '\r' | '\t') and c is not '\u{fffe}' | '\u{ffff}')
+  for piece in svg.split('&').list()[1..] {
+    expect ["amp;", "lt;", "gt;", "quot;", "#"].any(entity => piece.starts_with(entity))
+  }
+}
+
 test "any title, riddle and answer give well-formed XML" (title: Text, riddle: Text, answer: Text) {
   svg = Sheet { ..sample(), title, riddle, answer: "a" + answer }.svg(each(Version.all))
-  _ = xml.read_all(svg, xml.Limits {})
+  expect_well_formed(svg)
   for line in svg.lines().filter(line => line.starts_with("<g transform")) {
     expect not line.contains("scale(NaN)") and not line.contains("scale(-")
   }

@@ -11,3 +11,9 @@ grep -q 'left out LISTEN' err
 # Each of the answer's ten letters has a circle in a word and a circle below the riddle.
 test "$(grep -c '<circle' sheet/worksheet.svg)" = 20
 test "$(grep -c '<circle' sheet/key.svg)" = 20
+
+# Markup and control characters in the teacher's text mustn't break the files.
+"$PROGRAM" -w "$samples/spelling.txt" -d "$samples/dictionary.txt" -o odd \
+  -t '</svg>' -r "$(printf 'Is "1 < 2" & \001 ]]>?')" -a '<b>&' > out 2> err
+python3 -c 'import sys, xml.dom.minidom as dom; [dom.parse(f) for f in sys.argv[1:]]' \
+  sheet/*.svg odd/*.svg

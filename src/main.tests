@@ -67,6 +67,31 @@ test "it saves a worksheet and a key, and the same ones each time" with scenario
   })
 }
 
+const sample_words: [u8] = embed "../samples/spelling.txt"
+const sample_dictionary: [u8] = embed "../samples/dictionary.txt"
+
+fn with_samples(scene: fn()) {
+  with_tool(() => {
+    write_file("words", sample_words)
+    write_file("dict", sample_dictionary)
+    scene()
+  })
+}
+
+test "each seed gives a sheet of its own, the same each time, and the default is 1" with scenarios {
+  with_samples(() => {
+    made = ["", "--seed 1", "--seed 2", "-s 2", "--seed=-7"].map(option => {
+      result = run_with("-a 'A gummy bear!' -n 4 {option}")
+      expect result.exit_code == 0
+      (result.stdout, saved())
+    })
+
+    expect made[0] == made[1] and made[2] == made[3]
+    expect Set.of(made.map(sheet => sheet.0)).size == 3
+    expect Set.of(made.map(sheet => sheet.1)).size == 3
+  })
+}
+
 test "it exits with 3 if it can't save" with scenarios {
   with_tool(() => {
     write_file("out", "a file is in the way")

@@ -1,5 +1,6 @@
 // These tests run the real main on a simulated machine.
 import server/scenarios { CommandResult, check_concurrent, read_file, run_command, write_file }
+import ./page_reader { read_page }
 
 fn with_tool(scene: fn()) {
   files: List<(Str, [u8])> = [("words", "frog\nlemon\nsun\n"), ("dict", "melon golf for nut us\n")]
@@ -89,6 +90,40 @@ test "each seed gives a sheet of its own, the same each time, and the default is
     expect made[0] == made[1] and made[2] == made[3]
     expect Set.of(made.map(sheet => sheet.0)).size == 3
     expect Set.of(made.map(sheet => sheet.1)).size == 3
+  })
+}
+
+// Hides the letters of "(F)(R)(O)G", as a worksheet does.
+fn blanked(boxes: Str) -> Text {
+  words.spell(boxes.char_list().map(c => if c is 'A'..='Z' { '_' } else { c }))
+}
+
+test "the saved pages, read back, show the printed puzzle and the answer" (seed: u8)
+    with scenarios {
+  with_samples(() => {
+    result = run_with("-a 'A gummy bear!' -s {seed} {each("", "-n 4")}")
+    printed = result.stdout.lines().map(line => line.words().list())
+    (some(worksheet_svg), some(key_svg)) = saved() else panic("both are saved")
+    (worksheet, key) = (read_page(worksheet_svg), read_page(key_svg))
+
+    expect key.rows() == printed.map(row => "{row[0]} {row[1]}")
+    expect worksheet.rows() == printed.map(row => "{row[0]} {blanked(row[1])}")
+    answer = "(A) (G)(U)(M)(M)(Y) (B)(E)(A)(R) !"
+    expect key.riddle() == "Who? {answer}" and worksheet.riddle() == "Who? {blanked(answer)}"
+    expect key.boxes.size == 10 + printed.sum(row => row[0].size)
+
+    // This solves the saved key as a pupil would, without the printed puzzle.
+    var circled = List<u8>()
+    for row in key.rows() {
+      (scramble, some(boxes)) = row.cut(' ') else panic("a row has boxes")
+      word = boxes.replace("(", "").replace(")", "")
+      expect sample_words.upper_ascii().words().has(word.bytes)
+      expect word != scramble and word.bytes.sorted() == scramble.bytes.sorted()
+      expect boxes.contains("(")
+      for piece in boxes.split('(').list()[1..] { circled.push(piece[0]) }
+    }
+
+    expect circled.sorted() == "AABEGMMRUY".bytes
   })
 }
 

@@ -70,11 +70,16 @@ fn text_line(text: Str, size: F64, weight: Str) -> Drawing {
   Drawing { width, height: size * 1.3, parts: [line] }
 }
 
-// The viewer chooses the font, so this is a generous estimate for bold Helvetica.
-fn text_width(text: Str, size: F64) -> F64 {
-  size * text.char_list().sum(c => match c {
-    ' ' | 'i' | 'j' | 'l' | 'I' | '.' | ',' | '\'' => 0.3
-    'm' | 'w' | 'M' | 'W' | '@' | '%' | '—' => 1.0
-    else => F64(unicode.char_width(c)) * if unicode.is_upper(c) { 0.78 } else { 0.6 }
-  })
+fn text_width(text: Str, size: F64) -> F64 { size * text.char_list().sum(char_width) }
+
+// The viewer chooses the font, so this is a generous estimate for bold Helvetica. An accent adds no
+// width, and a character that isn't known here may be as wide as any, as Æ and Ж are.
+fn char_width(c: Char) -> F64 {
+  match unicode.nfd("{c}").char_list()[0] {
+    ' ' | 'i' | 'j' | 'l' | 'I' | '.' | ',' | '\'' | '’' => 0.3
+    'm' | 'w' | 'M' | 'W' | '@' | '%' => 1.0
+    'A'..='Z' | '&' => 0.78
+    '!'..='~' | '“' | '”' => 0.6
+    else => min(F64(unicode.char_width(c)), 1.2)
+  }
 }

@@ -106,6 +106,8 @@ test "the saved pages, read back, show the printed puzzle and the answer" (seed:
     (some(worksheet_svg), some(key_svg)) = saved() else panic("both are saved")
     (worksheet, key) = (read_page(worksheet_svg), read_page(key_svg))
 
+    worksheet.expect_tidy()
+    key.expect_tidy()
     expect key.rows() == printed.map(row => "{row[0]} {row[1]}")
     expect worksheet.rows() == printed.map(row => "{row[0]} {blanked(row[1])}")
     answer = "(A) (G)(U)(M)(M)(Y) (B)(E)(A)(R) !"

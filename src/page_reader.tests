@@ -13,6 +13,11 @@ pub fn Area.contains(self, inner: Area) -> Bool {
     and inner.bottom <= @bottom + rounding
 }
 
+fn Area.overlaps(self, other: Area) -> Bool {
+  min(@right, other.right) - max(@left, other.left) > rounding
+    and min(@bottom, other.bottom) - max(@top, other.top) > rounding
+}
+
 pub data LetterBox { area: Area, is_circled: Bool = false, letter: Text = "" }
 pub data Label { area: Area, text: Text, is_scramble: Bool }
 
@@ -149,8 +154,31 @@ const bold_widths: List<(Int, Text)> = [
 const width_of: Map<Char, Int> =
   Map.of_pairs(bold_widths.flat_map(((width, chars)) => chars.char_list().map(c => (c, width))))
 
+// A page can be read only if its text is made of these.
+pub const measured_chars: List<Char> = width_of.keys()
+
 fn bold_width(c: Char) -> F64 {
   F64(width_of.get(c) else panic("{c} wasn't measured")) / 1000.0
+}
+
+// Checks that nothing is in the half inch that a printer may miss, crosses the panel's edge, or
+// overlaps anything else.
+pub fn Page.expect_tidy(self) {
+  printable = Area { left: 36.0, top: 36.0, right: 576.0, bottom: 756.0 }
+  panel = @panel else panic("a page has a panel")
+  expect printable.contains(panel)
+
+  var areas = @boxes.map(box => box.area) + @labels.map(label => label.area)
+  areas.sort_by(area => area.top)
+  for i, area in areas {
+    expect area.left < area.right and area.top < area.bottom
+    expect printable.contains(area)
+    expect panel.contains(area) or not panel.overlaps(area)
+    for lower in areas[i + 1..] {
+      if lower.top >= area.bottom { break }
+      expect not area.overlaps(lower)
+    }
+  }
 }
 
 // Returns each scramble with the boxes that start just below it, as in "GFOR (F)(R)(O)G". An empty

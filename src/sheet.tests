@@ -1,3 +1,5 @@
+import random { Rng }
+import ./page_reader { measured_chars, read_page }
 import ./words { letters_of }
 
 fn row_of(word: Str, scramble: Str, circled: [Int]) -> Row {
@@ -84,5 +86,76 @@ test "any title, riddle and answer give well-formed XML" (title: Text, riddle: T
   expect_well_formed(svg)
   for line in svg.lines().filter(line => line.starts_with("<g transform")) {
     expect not line.contains("scale(NaN)") and not line.contains("scale(-")
+  }
+}
+
+// W is the widest letter, so these words need the most room for their size.
+fn wide_rows(count: Int, size: Int) -> List<Row> {
+  List.filled(count, row_of("w".repeat(size), "w".repeat(size), [0, size - 1]))
+}
+
+fn expect_tidy_and_complete(sheet: Sheet) {
+  for version in Version.all {
+    page = read_page(sheet.svg(version))
+    page.expect_tidy()
+
+    panel = page.panel else panic("a page has a panel")
+    answer_size = letters_of(sheet.answer).size
+    expect page.boxes.count(box => panel.contains(box.area)) == answer_size
+    expect page.boxes.size == answer_size + sheet.rows.sum(row => row.word.size)
+    expect page.rows().map(row => row.cut(' ').1?.replace("(", "").replace(")", "").char_count())
+      == sheet.rows.map(row => some(row.word.size))
+  }
+}
+
+test "many words and long words stay apart and on the page" {
+  expect_tidy_and_complete(Sheet { ..sample(), rows: wide_rows(each(1, 2, 7, 30), each(2, 9, 28)) })
+  expect_tidy_and_complete(Sheet { ..sample(), rows: wide_rows(each(1, 3), 200) })
+}
+
+test "hundreds of words stay apart and on the page" {
+  expect_tidy_and_complete(Sheet { ..sample(), rows: wide_rows(200, 3) })
+}
+
+test "a long title, riddle and answer leave the words their room" {
+  long = each("Why, oh why? ".repeat(25), "W".repeat(90), "a\n".repeat(60), "w!".repeat(40))
+  expect_tidy_and_complete(Sheet {
+    title: long,
+    riddle: long,
+    answer: long,
+    rows: wide_rows(12, 8),
+  })
+}
+
+test "a line of any one character stays in its place" {
+  line = "{each(measured_chars)}".repeat(150)
+  read_page(Sheet { ..sample(), title: line, riddle: line }.svg(:key)).expect_tidy()
+}
+
+fn random_text(chars: [Char], word_count: Int, max_size: Int, edit rng: Rng) -> Text {
+  List
+    .filled_by(
+      word_count,
+      _ => spell(List.filled_by(1 + rng.below(max_size), _ => chars[rng.below(chars.size)])),
+    )
+    .join(" ")
+}
+
+test "any mix of sizes stays apart and on the page" (seed: u32) {
+  var rng = random.new(seed)
+  list = random_text(letters_of("aimwé"), 1 + rng.below(25), 2 + rng.below(20), edit rng)
+  expect_tidy_and_complete(Sheet {
+    title: random_text(measured_chars, rng.below(12), 12, edit rng),
+    riddle: random_text(measured_chars, 1 + rng.below(40), 12, edit rng),
+    answer: "a" + random_text("aimwé'!&4-".char_list(), rng.below(12), 2 + rng.below(20), edit rng),
+    rows: list.words().map(word => row_of(word, word, [0])),
+  })
+}
+
+// A page that shrank everything to a speck would be tidy too.
+test "twenty words of nine letters get boxes of at least 6 mm" {
+  sheet = Sheet { ..sample(), answer: "He was outstanding in his field!", rows: wide_rows(20, 9) }
+  for drawn in read_page(sheet.svg(:worksheet)).boxes {
+    expect drawn.area.right - drawn.area.left >= 17.0
   }
 }

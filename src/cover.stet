@@ -27,14 +27,16 @@ pub fn find(words: [Word], answer: [Char], max_words: Int) -> List<Size>? {
 // This is a set cover, so the search backtracks. It gives up on a branch only when that can't work.
 fn search(earlier_offers: [Offer], needed: [Char], room: Int) -> List<Size>? {
   if needed.is_empty() { return List<Size>() }
+  if room <= 0 { return none }
 
   var offers = earlier_offers.filter_map(offer => offer.toward(needed))
   offers.sort_by(offer => -offer.letters.size)
+  drop_too_small(edit offers, needed, room)
   if not lacking(needed, offers.flat_map(offer => offer.letters)).is_empty() { return none }
 
   // Some word has to give the scarcest letter, and there are the fewest ways to choose that one.
   scarcest = try needed.min_by(letter => offers.count(offer => offer.letters.has(letter)))
-  while offers.first_items(room).sum(offer => offer.letters.size) >= needed.size {
+  loop {
     tried = offers.remove(try offers.find_where(offer => offer.letters.has(scarcest)))
     if search(offers, lacking(needed, tried.letters), room - 1) is some(others) {
       return others + [tried.word]
@@ -42,9 +44,14 @@ fn search(earlier_offers: [Offer], needed: [Char], room: Int) -> List<Size>? {
 
     // If this word is in no cover, neither is one that offers only some of the same letters.
     offers.retain(offer => not lacking(offer.letters, tried.letters).is_empty())
+    drop_too_small(edit offers, needed, room)
   }
+}
 
-  none
+// Drops each offer that would fall short even beside the largest ones, which come first.
+fn drop_too_small(edit offers: List<Offer>, needed: [Char], room: Int) {
+  from_others = offers.first_items(room - 1).sum(offer => offer.letters.size)
+  offers.retain(offer => offer.letters.size + from_others >= needed.size)
 }
 
 // Returns the part of this offer that's needed, or none if no part is.

@@ -15,6 +15,11 @@ test "it passes over the most useful word when that leads nowhere" {
   expect found("abde abc def cx fx", "abcdef", 1) is none
 }
 
+test "a short word is kept if the longest others just make up for it" {
+  expect found("g abc def ab", "abcdefg", 3) == [0, 1, 2]
+  expect found("g abc def ab", "abcdefg", 2) is none
+}
+
 test "a word is used only once" {
   expect found("ab", "aa", 5) is none
   expect found("ab ac", "aa", 5) == [0, 1]

@@ -1,6 +1,10 @@
 # Notes
 
 ## Open questions
+- **May a search for very few words give up?** Finding the fewest words is a set cover, which can
+  take hours with thousands of spelling words. So under a tight `--max-words` it stops after
+  `--max-steps`, and says that it gave up, never that there's no puzzle. More steps always settle
+  it, so rule 5 still holds for a teacher who will wait.
 - **How many words should a sheet have?** The spec doesn't say. It has as many as can each give the
   answer a letter, since the point is spelling practice, unless the teacher asks for fewer.
 - **May the dictionary make up for a letter that no spelling word has?** It doesn't. The run fails
@@ -11,8 +15,11 @@
 2. Every word on the sheet is one of my spelling words, is there once, and has a circled letter.
 3. A word that has another anagram in either of my lists is never used.
 4. A scramble has exactly its word's letters, and is never a word in either of my lists.
-5. If my words can make a puzzle, I get one. If they can't, I'm told why.
+5. If my words can make a puzzle, I get one. If they can't, I'm told why, and the reason is true. If
+   my `--max-words` takes more than my `--max-steps` to settle, I'm told that.
 6. The worksheet's boxes are empty, and the key is that same sheet filled in.
+7. A sheet has no more words than my `--max-words`.
+8. Nothing on a page overlaps anything else, or runs off it.
 
 ## Other rules
 - Case doesn't matter, and everything is shown in capitals. An accented letter is its own letter, so

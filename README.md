@@ -20,12 +20,15 @@ that it can't use and why:
     FAIGERF  (G)I(R)(A)FFE
 
 - Without `--max-words`, it uses as many words as can each give the answer a letter.
+- With thousands of spelling words and a long answer, a very low `--max-words` is a hard search. It
+  gives up after `--max-steps` (50 million by default, or about 5 to 20 seconds) and says so. Raise
+  either option. Without `--max-words`, it never gives up.
 - `--seed N` gives another sheet, and `--title TEXT` changes the heading.
 - The lists are UTF-8 text, with words separated by lines, spaces or commas. The sample dictionary
   has only about 1,200 words. It knows only the anagrams that you list, so use a full one for a
   class.
-- It exits with 1 if the words can't make a puzzle, 2 for a bad option or list, and 3 if it can't
-  save or print.
+- It exits with 1 if the words can't make a puzzle or it gave up, 2 for a bad option or list, and 3
+  if it can't save or print.
 
 ## How sure it is
 

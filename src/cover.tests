@@ -1,10 +1,13 @@
 import random
 import ./words { letters_of, spell }
 
-fn found(list: Str, answer: Str, max_words: Size) -> List<Size>? {
+fn found(list: Str, answer: Str, max_words: Size, max_steps: Int = 1000) -> List<Size>? {
   candidates = words.parse_list(list).map(entry => entry.letters)
-  (try find(candidates, letters_of(answer), max_words)).sorted()
+  (try find(candidates, letters_of(answer), max_words, max_steps)).sorted()
 }
+
+// For ABCDEF in two words, the search begins with the first of these, which is in no cover.
+const dead_end = "abde abc def cd fe"
 
 test "repeated letters are lacking as often as they're missed" {
   expect spell(lacking(letters_of("banana"), letters_of("cab"))) == "NANA"
@@ -18,6 +21,12 @@ test "it passes over the most useful word when that leads nowhere" {
 test "a short word is kept if the longest others just make up for it" {
   expect found("g abc def ab", "abcdefg", 3) == [0, 1, 2]
   expect found("g abc def ab", "abcdefg", 2) is none
+}
+
+test "it gives up at a dead end that it has no steps for, and nowhere else" {
+  expect found("abde abc def cx fx", "abcdef", 3, max_steps: 0) == [0, 1, 2]
+  expect found(dead_end, "abcdef", 2, max_steps: 4) fails OutOfSteps {}
+  expect found(dead_end, "abcdef", 2, max_steps: 5) == [1, 2]
 }
 
 test "a word is used only once" {
@@ -38,7 +47,7 @@ test "it finds a cover exactly when some set of words is one" (seed: u32) {
     if subset.size <= max_words and covers(subset.map(i => candidates[i]), answer) { exists = true }
   }
 
-  cover = find(candidates, answer, max_words)
+  cover = find(candidates, answer, max_words, Int.max_value())
   expect (cover is not none) == exists
   if cover is some(chosen) {
     expect Set.of(chosen).size == chosen.size and chosen.size <= max_words

@@ -17,6 +17,7 @@ data Options {
   out: cli.File,  // the folder to save worksheet.svg and key.svg in
   title: Text = "Word Scramble",  // the sheet's heading
   max_words: WordCount?,  // use at most this many words (default: as many as can give a letter)
+  max_steps: StepCount = 50_000_000,  // give up on a tight --max-words after this much searching
   seed: Int = 1,  // another number gives another sheet
 }
 
@@ -28,12 +29,14 @@ Options is cli.Cli {
   out as "-o --out FOLDER",
   title as "-t --title TEXT",
   max_words as "-n --max-words N",
+  max_steps as "--max-steps N",
   seed as "-s --seed N"
 }
 
 type Riddle = Text where not it.is_blank(), "is blank"
 type Answer = Text where not words.letters_of(it).is_empty(), "has no letters"
 type WordCount = Int where it >= 1, "must be at least 1"
+type StepCount = Int where it >= 0, "can't be negative"
 
 table Trouble | exit_code: u8 {
   no_puzzle   | 1
@@ -64,6 +67,7 @@ fn make_rows(options: Options) -> List<Row> {
     spelling,
     dictionary: read_list(options.dictionary.path(), "--dictionary").map(entry => entry.letters),
     answer: words.letters_of(options.answer),
+    max_steps: options.max_steps,
     seed: options.seed,
   }
 

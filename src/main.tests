@@ -33,6 +33,21 @@ test "it says why there's no puzzle" with scenarios {
   })
 }
 
+test "it says when it gave up, and finds the puzzle with more steps or words" with scenarios {
+  with_tool(() => {
+    write_file("words", "abde abc def cd fe")
+    gave_up = "scramble: gave up looking for so few words: "
+      + "raise --max-words, or --max-steps to look for longer\n"
+    expect run_with("-a abcdef -n 2 --max-steps 0")
+      == CommandResult { exit_code: 1, stderr: gave_up }
+    expect saved() == (none, none)
+
+    expect run_with("-a abcdef -n 2").stdout.lines().size == 2
+    expect run_with("-a abcdef -n 3 --max-steps 0").stdout.lines().size == 3
+    expect run_with("-a abcdef --max-steps 0").stdout.lines().size == 5
+  })
+}
+
 fn expect_refusal(result: CommandResult, message: Str) {
   expect result.exit_code == 2 and result.stdout == ""
   expect result.stderr.contains(message)
@@ -42,6 +57,7 @@ test "it refuses bad options and lists" with scenarios {
   with_tool(() => {
     expect_refusal(run_with("-a '42!'"), "--answer: has no letters")
     expect_refusal(run_with("-a fun -n 0"), "--max-words: must be at least 1")
+    expect_refusal(run_with("-a fun --max-steps=-1"), "--max-steps: can't be negative")
     expect_refusal(
       run_command("-w x -d dict -r Who -a fun -o out"),
       "\"x\": no such file or folder",

@@ -13,6 +13,7 @@ pub data Request {
   dictionary: List<Word>,
   answer: Word,
   max_words: Int,
+  max_steps: Int,  // This limits the search for so few words.
   seed: Int,
 }
 
@@ -24,7 +25,7 @@ pub data Row {
 
 pub data Puzzle { rows: List<Row>, left_out: List<LeftOut> }
 
-pub type Obstacle = lacks_letters(List<Char>) | needs_more_words
+pub type Obstacle = lacks_letters(List<Char>) | needs_more_words | search_too_long
 
 // Says why no puzzle can be made. The words that were left out often explain it.
 pub data NoPuzzle { obstacle: Obstacle, left_out: List<LeftOut> }
@@ -55,7 +56,8 @@ spec fn is_fair(row: Row, listed: [Word]) -> Bool {
     and not listed.has(row.scramble)
 }
 
-// Fails with NoPuzzle only if no choice of the usable words can supply the answer.
+// Fails with NoPuzzle if no choice of the usable words can supply the answer, or if `max_words` is
+// so tight that `max_steps` can't settle whether one does.
 pub fn make(request: Request) -> Puzzle {
   claim if succeeds { is_permutation(circled(result.rows), request.answer) }
   claim if succeeds {
@@ -79,7 +81,7 @@ pub fn make(request: Request) -> Puzzle {
   var rng = random.new(request.seed), pool = screened.usable
   rng.shuffle(edit pool)
   prove has_no_repeats(pool)
-  shares = share_out(pool, request.answer, request.max_words) catch obstacle {
+  shares = share_out(pool, request.answer, request.max_words, request.max_steps) catch obstacle {
     fail NoPuzzle { obstacle, left_out: screened.left_out }
   }
 
@@ -105,11 +107,12 @@ pub fn make(request: Request) -> Puzzle {
   Puzzle { rows, left_out: screened.left_out }
 }
 
-fn share_out(pool: [Word], answer: [Char], max_words: Int) -> Shares {
+fn share_out(pool: [Word], answer: [Char], max_words: Int, max_steps: Int) -> Shares {
   missing = cover.lacking(answer, pool.flat_map(word => word))
   if not missing.is_empty() { fail Obstacle.lacks_letters(missing.sorted()) }
 
-  starters = cover.find(pool, answer, max_words) else fail Obstacle.needs_more_words
+  found = cover.find(pool, answer, max_words, max_steps) catch _ { fail Obstacle.search_too_long }
+  starters = found else fail Obstacle.needs_more_words
   var shares = Shares(pool, answer, starters)
   shares.spread(max_words)
   shares

@@ -12,6 +12,7 @@ fn request_for(
     dictionary: parse_list(dictionary).map(entry => entry.letters),
     answer: letters_of(answer),
     max_words,
+    max_steps: Int.max_value(),
     seed,
   }
 }

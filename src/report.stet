@@ -24,5 +24,8 @@ pub fn explain(obstacle: Obstacle) -> Text {
       "the answer needs letters that the usable words can't supply: {list}"
     }
     :needs_more_words => "so few words can't supply the answer's letters: raise --max-words"
+    :search_too_long => {
+      "gave up looking for so few words: raise --max-words, or --max-steps to look for longer"
+    }
   }
 }

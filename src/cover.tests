@@ -44,18 +44,20 @@ test "it finds a cover exactly when some set of words is one" (seed: u32) {
   var exists = false
   for bits in 0..256 {
     subset = List.filled_by(8, i => i).filter(i => ((bits >> i) & 1) == 1)
-    if subset.size <= max_words and covers(subset.map(i => candidates[i]), answer) { exists = true }
+    if subset.size <= max_words and has_all(subset.map(i => candidates[i]), answer) {
+      exists = true
+    }
   }
 
   cover = find(candidates, answer, max_words, Int.max_value())
   expect (cover is not none) == exists
   if cover is some(chosen) {
     expect Set.of(chosen).size == chosen.size and chosen.size <= max_words
-    expect covers(chosen.map(i => candidates[i]), answer)
+    expect has_all(chosen.map(i => candidates[i]), answer)
   }
 }
 
-fn covers(chosen: [Word], answer: [Char]) -> Bool {
+fn has_all(chosen: [Word], answer: [Char]) -> Bool {
   answer.all(
     letter => chosen.sum(word => word.count(c => c == letter)) >= answer.count(c => c == letter)
   )

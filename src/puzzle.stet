@@ -108,6 +108,8 @@ pub fn make(request: Request) -> Puzzle {
 }
 
 fn share_out(pool: [Word], answer: [Char], max_words: Int, max_steps: Int) -> Shares {
+  from pool
+
   missing = cover.lacking(answer, pool.flat_map(word => word))
   if not missing.is_empty() { fail Obstacle.lacks_letters(missing.sorted()) }
 

@@ -1,52 +1,89 @@
 // Decides which word supplies each letter of the answer.
+import ./cover { covers, stock }
 import ./words { Word }
 
+// One letter of the answer, and the index of the word that supplies it.
+pub data Gift { letter: Char, giver: Size }
+
 pub type Shares {
-  words: [Word],
-  answer: [Char],
-  givers: List<Size>,  // For each letter of the answer, the index of the word that supplies it.
+  pub readonly words: [Word],
+  pub readonly gifts: List<Gift>,  // These are in the answer's order.
 }
+  claim every gift in @gifts { gift.giver < @words.size }
+  // No word gives a letter more often than it has it.
+  claim every giver, word in @words {
+    every letter: Char {
+      @gifts.count_of(Gift { letter, giver }) <= word.count_of(letter)
+    }
+  }
 
-// Shares the answer among the words at the indexes `starters`, which must have all its letters.
+pub spec fn Shares.letters(self) -> [Char] { @gifts.map(gift => gift.letter) }
+
+// Shares the answer among the words at the indexes `starters`.
 pub fn Shares.new(words: [Word], answer: [Char], starters: [Size]) -> Shares {
-  from words, answer
+  from words
+  proved require covers(words, starters, answer)
+  claim result.words == words and result.letters() == answer
+  claim every gift in result.gifts { starters.has(gift.giver) }
+  claim never panics
 
-  var shares = Shares { words, answer, givers: [] }
-  for letter in answer {
-    giver = starters.first_where(word => shares.has_spare(word, letter))
-    shares.givers.push(giver else panic("the starters have all the answer's letters"))
+  var shares = Shares { words, gifts: [] }
+  for done, letter in answer {
+    invariant shares.words == words and shares.letters() == answer[..done]
+    invariant every gift in shares.gifts { starters.has(gift.giver) }
+
+    proof one_has_spare(shares, starters, letter)
+    giver = starters.first_where(word => shares.has_spare(word, letter)) else never
+    shares.gifts.push(Gift { letter, giver })
   }
 
   shares
 }
 
-// Returns the letters that this word supplies.
-pub fn Shares.of(self, word: Size) -> List<Char> {
-  var letters = List<Char>()
-  for slot, giver in @givers {
-    if giver == word { letters.push(@answer[slot]) }
-  }
+// While the starters have more of a letter than has been given, one of them can still give it.
+proof fn one_has_spare(shares: Shares, starters: [Size], letter: Char) {
+  require shares.letters().count_of(letter) < stock(shares.words, starters, letter)
+  claim any word in starters { word < shares.words.size and shares.can_give(word, letter) }
 
-  letters
+  given_by_first(shares.gifts, letter, shares.words.size)
 }
 
-// Returns the indexes of the words that supply any letter, in order.
-pub fn Shares.contributors(self) -> List<Size> { Set.of(@givers).keys().sorted() }
+pub proof fn given_by_first(gifts: [Gift], letter: Char, count: Size) {
+  claim range_list(0, count).sum(giver => gifts.count_of(Gift { letter, giver }))
+    == gifts.count(gift => gift.letter == letter and gift.giver < count)
+
+  if count > 0 { given_by_first(gifts, letter, count - 1) }
+}
+
+// Returns the letters that this word supplies.
+pub fn Shares.of(self, word: Size) -> List<Char> {
+  claim every letter: Char {
+    result.count_of(letter) == @gifts.count_of(Gift { letter, giver: word })
+  }
+
+  @gifts.filter(gift => gift.giver == word).map(gift => gift.letter)
+}
+
+// Returns the indexes of the words that supply any letter.
+fn Shares.contributors(self) -> List<Size> { Set.of(@gifts.map(gift => gift.giver)).keys() }
 
 // Brings in more words, earliest first, until there are `max_words` or no more can have a letter.
 // Then it evens out their shares as far as their letters allow.
 pub fn Shares.spread(edit self, max_words: Int) {
-  var count = @contributors().size
+  claim @words == old @words and @letters() == (old self).letters()
+  claim never panics
+
+  var members = @contributors()
   for word in 0..@words.size {
-    if count >= min(max_words, @answer.size) { break }
-    if @size_of(word) == 0 and @gain_letter(word) { count += 1 }
+    if members.size >= min(max_words, @gifts.size) { break }
+    if @size_of(word) == 0 and @gain_letter(word) { members.push(word) }
   }
 
   // This ends, since each move lowers the sum of the squares of the shares.
-  contributors = @contributors()
+  members.sort()
   loop {
     var has_moved = false
-    for word in contributors {
+    for word in members {
       if @gain_letter(word) { has_moved = true }
     }
 
@@ -54,46 +91,114 @@ pub fn Shares.spread(edit self, max_words: Int) {
   }
 }
 
-fn Shares.size_of(self, word: Size) -> Int { @givers.count(giver => giver == word) }
+fn Shares.size_of(self, word: Size) -> Int { @gifts.count(gift => gift.giver == word) }
 
-fn Shares.has_spare(self, word: Size, letter: Char) -> Bool {
-  copies = @words[word].count(own => own == letter)
-  copies > 0 and copies > @of(word).count(given => given == letter)
+spec fn Shares.can_give(self, word: Size, letter: Char) -> Bool {
+  word < @words.size
+    and @gifts.count_of(Gift { letter, giver: word }) < @words[word].count_of(letter)
 }
 
-// A step in a chain of trades. The word that has `slot` passes it to the word of the trade at index
-// `taker`, or to the word that began the chain if that's none.
-data Trade { slot: Size, taker: Size? }
+fn Shares.has_spare(self, word: Size, letter: Char) -> Bool {
+  claim result == @can_give(word, letter)
+
+  copies = (@words.get(word) else return false).count(own => own == letter)
+  copies > 0 and copies > @gifts.count(gift => gift == Gift { letter, giver: word })
+}
+
+// A step in a chain of trades, in which `taker` takes over the gift at index `slot`. In return it
+// gives up the gift of the trade at index `repaid_by`, unless it's the word that began the chain.
+data Trade { slot: Size, taker: Size, repaid_by: Size? }
 
 // Moves one letter to `word` from a word that has at least two more, and returns false if it can't.
 // The letter may come by a chain of trades, in which each word on the way loses one letter and
-// gains another. This is the augmenting path of bipartite matching, found breadth first.
+// gains another.
 fn Shares.gain_letter(edit self, word: Size) -> Bool {
-  wealthy = @size_of(word) + 2
-  var trades = List<Trade>(), is_reached = List.filled(@answer.size, false)
-  var taker: Size? = none, next = 0
-  loop {
-    taking_word = @word_of(trades, taker) else word
-    for slot, letter in @answer {
-      if not is_reached[slot] and @has_spare(taking_word, letter) {
-        is_reached[slot] = true
-        trades.push(Trade { slot, taker })
-      }
-    }
-
-    if next == trades.size { return false }
-    if @size_of(@givers[trades[next].slot]) >= wealthy { break }
-    taker = next
-    next += 1
+  claim @words == old @words and @letters() == (old self).letters()
+  claim every gift in @gifts {
+    (result and gift.giver == word) or any was in old @gifts { was.giver == gift.giver }
   }
 
-  var step: Size? = next
+  claim never panics
+
+  trades = @trades_for(word) else return false
+  var step: Size? = trades.size - 1
   while step is some(at) {
-    step = trades[at].taker
-    @givers[trades[at].slot] = @word_of(trades, step) else word
+    invariant @words == old @words and @letters() == (old self).letters()
+    invariant every gift in @gifts {
+      gift.giver == word or any was in old @gifts { was.giver == gift.giver }
+    }
+
+    invariant if step is some(last) {
+      last < trades.size
+        and every i in 0..=last { @can_give(trades[i].taker, @gifts[trades[i].slot].letter) }
+    }
+
+    @gifts[trades[at].slot].giver = trades[at].taker
+    step = trades[at].repaid_by
   }
 
   true
 }
 
-fn Shares.word_of(self, trades: [Trade], index: Size?) -> Size? { @givers[trades[try index].slot] }
+// The trade is one that its taker has a spare letter for.
+spec fn Shares.allows(self, trade: Trade, word: Size) -> Bool {
+  trade.slot < @gifts.size
+    and @can_give(trade.taker, @gifts[trade.slot].letter)
+    and (trade.taker == word or any gift in @gifts { gift.giver == trade.taker })
+}
+
+// No chain trades the same letter twice, so a taker's spare letter is still there at its turn.
+spec fn is_chained(trades: [Trade], gifts: [Gift]) -> Bool {
+  every i, trade in trades {
+    if trade.repaid_by is some(earlier) {
+      earlier < i and every j in 0..=earlier {
+        gifts.get(trades[j].slot)?.letter != gifts.get(trade.slot)?.letter
+      }
+    }
+  }
+}
+
+// Returns trades whose last one takes a letter from a word that has at least two more than `word`.
+// Its chain is the augmenting path of bipartite matching, found breadth first.
+fn Shares.trades_for(self, word: Size) -> List<Trade>? {
+  claim if result is some(trades) {
+    not trades.is_empty()
+      and is_chained(trades, @gifts)
+      and every trade in trades { @allows(trade, word) }
+  }
+
+  claim never panics
+
+  wealthy = @size_of(word) + 2
+  var trades = List<Trade>(), taker = word, repaid_by: Size? = none, next: Size = 0
+  var reached = List<Char>()
+  loop {
+    invariant is_chained(trades, @gifts) and every trade in trades { @allows(trade, word) }
+    invariant every trade in trades { reached.has(@gifts[trade.slot].letter) }
+    invariant next <= trades.size and (if repaid_by is some(earlier) { earlier < trades.size })
+    invariant taker == word or any gift in @gifts { gift.giver == taker }
+
+    known = reached.size
+    spec before = trades.size
+    for slot, gift in @gifts {
+      invariant known <= reached.size and before <= trades.size
+      invariant is_chained(trades, @gifts) and every trade in trades { @allows(trade, word) }
+      invariant every trade in trades { reached.has(@gifts[trade.slot].letter) }
+      invariant every j in 0..before { reached[..known].has(@gifts[trades[j].slot].letter) }
+
+      if not reached[..known].has(gift.letter) and @has_spare(taker, gift.letter) {
+        reached.push_unique(gift.letter)
+        trades.push(Trade { slot, taker, repaid_by })
+      }
+    }
+
+    if next == trades.size { return none }
+    taker = @gifts[trades[next].slot].giver
+    if @size_of(taker) >= wealthy { break }
+    repaid_by = next
+    next += 1
+  }
+
+  trades.truncate(next + 1)
+  trades
+}

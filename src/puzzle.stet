@@ -5,7 +5,7 @@ import ./lexicon { Lexicon, has_one_reading }
 import ./pairs { Pairs }
 import ./screening { LeftOut, has_no_repeats }
 import ./scramble { can_scramble, scramble }
-import ./shares { Shares }
+import ./shares { Gift, Shares }
 import ./words { Entry, Word, spell }
 
 pub data Request {
@@ -21,7 +21,7 @@ pub data Row {
   word: Word,
   scramble: Word,
   circles: List<Bool>,  // Whether each letter of the word is circled.
-}
+} where circles.size == word.size
 
 pub data Puzzle { rows: List<Row>, left_out: List<LeftOut> }
 
@@ -37,17 +37,26 @@ fn Request.listed(self) -> List<Word> {
   @spelling.map(entry => entry.letters) + @dictionary
 }
 
-pub fn Row.circled(self) -> List<Char> {
+// How many of the word's circles are around this letter.
+spec fn times_circled(word: [Char], circles: [Bool], letter: Char) -> Int {
+  range_list(0, circles.size).count(i => circles[i] and word.get(i) == letter)
+}
+
+spec fn total_circled(rows: [Row], letter: Char) -> Int {
+  rows.sum(row => times_circled(row.word, row.circles, letter))
+}
+
+// Returns the circled letters in reading order.
+fn circled(rows: [Row]) -> List<Char> {
   var letters = List<Char>()
-  for i, letter in @word {
-    if @circles[i] { letters.push(letter) }
+  for row in rows {
+    for i, letter in row.word {
+      if row.circles[i] { letters.push(letter) }
+    }
   }
 
   letters
 }
-
-// Returns the circled letters in reading order.
-pub fn circled(rows: [Row]) -> List<Char> { rows.flat_map(row => row.circled()) }
 
 // The word has no other reading, and its scramble has the same letters but isn't a listed word.
 spec fn is_fair(row: Row, listed: [Word]) -> Bool {
@@ -59,7 +68,12 @@ spec fn is_fair(row: Row, listed: [Word]) -> Bool {
 // Fails with NoPuzzle if no choice of the usable words can supply the answer, or if `max_words` is
 // so tight that `max_steps` can't settle whether one does.
 pub fn make(request: Request) -> Puzzle {
-  claim if succeeds { is_permutation(circled(result.rows), request.answer) }
+  claim if succeeds {
+    every letter: Char {
+      total_circled(result.rows, letter) == request.answer.count_of(letter)
+    }
+  }
+
   claim if succeeds {
     every row in result.rows { row.circles.size == row.word.size and row.circles.has(true) }
   }
@@ -85,30 +99,60 @@ pub fn make(request: Request) -> Puzzle {
     fail NoPuzzle { obstacle, left_out: screened.left_out }
   }
 
-  pairs = Pairs.learn(request.dictionary)
-  var rows = List<Row>()
-  for i, word in pool {
-    invariant has_no_repeats(rows.map(row => row.word))
-    invariant every row in rows { pool[..i].has(row.word) }
+  var rows = rows_for(shares, Pairs.learn(request.dictionary), edit rng)
 
+  // The answer should take some unscrambling too.
+  if circled(rows) == request.answer { rows.reverse() }
+
+  Puzzle { rows, left_out: screened.left_out }
+}
+
+// Makes a row for each word that has a share.
+fn rows_for(shares: Shares, pairs: Pairs, edit rng: Rng) -> List<Row> {
+  proved require has_no_repeats(shares.words) and every word in shares.words { can_scramble(word) }
+  claim every letter: Char {
+    total_circled(result, letter) == shares.letters().count_of(letter)
+  }
+
+  claim has_no_repeats(result.map(row => row.word))
+  claim every row in result {
+    shares.words.has(row.word)
+      and row.circles.has(true)
+      and is_permutation(row.scramble, row.word)
+      and row.scramble != row.word
+  }
+
+  var rows = List<Row>()
+  for i, word in shares.words {
+    invariant every letter: Char {
+      total_circled(rows, letter)
+        == shares.gifts.count(gift => gift.letter == letter and gift.giver < i)
+    }
+
+    invariant has_no_repeats(rows.map(row => row.word))
+    invariant every row in rows { shares.words[..i].has(row.word) }
+
+    proof one_more_giver(shares.gifts, i)
     circles = circle(word, shares.of(i), edit rng)
     if circles.has(true) {
       rows.push(Row { word, scramble: scramble(word, pairs, edit rng), circles })
     }
   }
 
-  // The answer should take some unscrambling too.
-  if circled(rows) == request.answer { rows.reverse() }
+  rows
+}
 
-  if circled(rows).sorted() != request.answer.sorted() {
-    panic("the circles don't match the answer")
+proof fn one_more_giver(gifts: [Gift], giver: Size) {
+  claim every letter: Char {
+    gifts.count(gift => gift.letter == letter and gift.giver < giver + 1)
+      == gifts.count(gift => gift.letter == letter and gift.giver < giver)
+        + gifts.count_of(Gift { letter, giver })
   }
-
-  Puzzle { rows, left_out: screened.left_out }
 }
 
 fn share_out(pool: [Word], answer: [Char], max_words: Int, max_steps: Int) -> Shares {
   from pool
+  claim if succeeds { result.words == pool and result.letters() == answer }
 
   missing = cover.lacking(answer, pool.flat_map(word => word))
   if not missing.is_empty() { fail Obstacle.lacks_letters(missing.sorted()) }
@@ -122,12 +166,41 @@ fn share_out(pool: [Word], answer: [Char], max_words: Int, max_steps: Int) -> Sh
 
 // Circles the letters of `share`. Where the word has spare copies of one, it chooses at random.
 fn circle(word: [Char], share: [Char], edit rng: Rng) -> List<Bool> {
+  proved require every letter: Char { share.count_of(letter) <= word.count_of(letter) }
   claim result.size == word.size
+  claim every letter: Char {
+    times_circled(word, result, letter) == share.count_of(letter)
+  }
+
+  claim never panics
 
   var circles = List.filled(word.size, false)
-  for letter in share {
-    free = List.filled_by(word.size, i => i).filter(i => word[i] == letter and not circles[i])
-    circles[rng.choice(free) else panic("a word's share is made of its own letters")] = true
+  for done, letter in share {
+    invariant circles.size == word.size
+    invariant every c: Char { times_circled(word, circles, c) == share[..done].count_of(c) }
+
+    var free = List<Size>()
+    for i, own in word {
+      invariant every at in free { at < i and word[at] == letter and not circles[at] }
+      invariant free.size + times_circled(word, circles[..i], letter) == word[..i].count_of(letter)
+
+      if own == letter and not circles[i] { free.push(i) }
+    }
+
+    prove share[..done].count_of(letter) < share.count_of(letter)
+    at = rng.choice(free) else never
+    spec before = circles
+    circles[at] = true
+    prove every c: Char {
+      times_circled(word, circles, c) == times_circled(word, before, c) + Int(c == letter)
+    } by {
+      count_differs_at(
+        range_list(0, word.size),
+        at,
+        i => circles[i] and word.get(i) == c,
+        i => before[i] and word.get(i) == c,
+      )
+    }
   }
 
   circles

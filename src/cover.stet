@@ -28,6 +28,14 @@ pub spec fn covers(words: [Word], chosen: [Size], answer: [Char]) -> Bool {
   every letter: Char { answer.count_of(letter) <= stock(words, chosen, letter) }
 }
 
+// A list has no more indexes than it has items.
+pub proof fn few_indexes(chosen: [Size], count: Int) {
+  claim range_list(0, count).count(i => any at in chosen { at == i }) <= chosen.size
+
+  spec found = range_list(0, count).filter(i => any at in chosen { at == i })
+  pigeonhole(found, i => i, chosen.map(at => Int(at)))
+}
+
 // What one word can give toward the letters that are still needed.
 data Offer { word: Size, letters: List<Char> }
 

@@ -2,7 +2,7 @@
 import cli
 import io
 import system
-import ./puzzle { Request, Row }
+import ./puzzle { Request, Row, WordCount }
 import ./report
 import ./screening { LeftOut }
 import ./sheet { Sheet }
@@ -35,7 +35,6 @@ Options is cli.Cli {
 
 type Riddle = Text where not it.is_blank(), "is blank"
 type Answer = Text where not words.letters_of(it).is_empty(), "has no letters"
-type WordCount = Int where it >= 1, "must be at least 1"
 type StepCount = Int where it >= 0, "can't be negative"
 
 table Trouble | exit_code: u8 {

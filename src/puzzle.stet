@@ -8,11 +8,13 @@ import ./scramble { can_scramble, scramble }
 import ./shares { Gift, Shares }
 import ./words { Entry, Word, spell }
 
+pub type WordCount = Int where it >= 1, "must be at least 1"
+
 pub data Request {
   spelling: List<Entry>,
   dictionary: List<Word>,
   answer: Word,
-  max_words: Int,
+  max_words: WordCount,
   max_steps: Int,  // This limits the search for so few words.
   seed: Int,
 }
@@ -89,6 +91,7 @@ pub fn make(request: Request) -> Puzzle {
   }
 
   claim if succeeds { has_no_repeats(result.rows.map(row => row.word)) }
+  claim if succeeds { result.rows.size <= request.max_words }
 
   lexicon = Lexicon(request.listed())
   screened = screening.screen(request.spelling, lexicon, request.answer)
@@ -114,6 +117,7 @@ fn rows_for(shares: Shares, pairs: Pairs, edit rng: Rng) -> List<Row> {
     total_circled(result, letter) == shares.letters().count_of(letter)
   }
 
+  claim result.size <= shares.word_count()
   claim has_no_repeats(result.map(row => row.word))
   claim every row in result {
     shares.words.has(row.word)
@@ -129,12 +133,14 @@ fn rows_for(shares: Shares, pairs: Pairs, edit rng: Rng) -> List<Row> {
         == shares.gifts.count(gift => gift.letter == letter and gift.giver < i)
     }
 
+    invariant rows.size <= range_list(0, i).count(earlier => shares.gives(earlier))
     invariant has_no_repeats(rows.map(row => row.word))
     invariant every row in rows { shares.words[..i].has(row.word) }
 
     proof one_more_giver(shares.gifts, i)
     circles = circle(word, shares.of(i), edit rng)
     if circles.has(true) {
+      prove shares.gives(i)
       rows.push(Row { word, scramble: scramble(word, pairs, edit rng), circles })
     }
   }
@@ -150,9 +156,10 @@ proof fn one_more_giver(gifts: [Gift], giver: Size) {
   }
 }
 
-fn share_out(pool: [Word], answer: [Char], max_words: Int, max_steps: Int) -> Shares {
+fn share_out(pool: [Word], answer: [Char], max_words: WordCount, max_steps: Int) -> Shares {
   from pool
   claim if succeeds { result.words == pool and result.letters() == answer }
+  claim if succeeds { result.word_count() <= max_words }
 
   missing = cover.lacking(answer, pool.flat_map(word => word))
   if not missing.is_empty() { fail Obstacle.lacks_letters(missing.sorted()) }
@@ -167,7 +174,7 @@ fn share_out(pool: [Word], answer: [Char], max_words: Int, max_steps: Int) -> Sh
 // Circles the letters of `share`. Where the word has spare copies of one, it chooses at random.
 fn circle(word: [Char], share: [Char], edit rng: Rng) -> List<Bool> {
   proved require every letter: Char { share.count_of(letter) <= word.count_of(letter) }
-  claim result.size == word.size
+  claim result.size == word.size and result.has(true) == not share.is_empty()
   claim every letter: Char {
     times_circled(word, result, letter) == share.count_of(letter)
   }
@@ -176,7 +183,7 @@ fn circle(word: [Char], share: [Char], edit rng: Rng) -> List<Bool> {
 
   var circles = List.filled(word.size, false)
   for done, letter in share {
-    invariant circles.size == word.size
+    invariant circles.size == word.size and circles.has(true) == (done > 0)
     invariant every c: Char { times_circled(word, circles, c) == share[..done].count_of(c) }
 
     var free = List<Size>()

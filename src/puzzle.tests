@@ -4,7 +4,7 @@ fn request_for(
   spelling: Str,
   dictionary: Str,
   answer: Str,
-  max_words: Size = 99,
+  max_words: WordCount = 99,
   seed: Int = 1,
 ) -> Request {
   Request {

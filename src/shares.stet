@@ -19,12 +19,29 @@ pub type Shares {
 
 pub spec fn Shares.letters(self) -> [Char] { @gifts.map(gift => gift.letter) }
 
+pub spec fn Shares.gives(self, word: Int) -> Bool {
+  any gift in @gifts { gift.giver == word }
+}
+
+// How many words supply a letter.
+pub spec fn Shares.word_count(self) -> Int {
+  range_list(0, @words.size).count(word => @gives(word))
+}
+
+// No more words supply a letter than are in a list that has them all.
+proof fn counted_in(shares: Shares, members: [Size]) {
+  require every gift in shares.gifts { members.has(gift.giver) }
+  claim shares.word_count() <= members.size
+
+  cover.few_indexes(members, shares.words.size)
+}
+
 // Shares the answer among the words at the indexes `starters`.
 pub fn Shares.new(words: [Word], answer: [Char], starters: [Size]) -> Shares {
   from words
   proved require covers(words, starters, answer)
   claim result.words == words and result.letters() == answer
-  claim every gift in result.gifts { starters.has(gift.giver) }
+  claim result.word_count() <= starters.size
   claim never panics
 
   var shares = Shares { words, gifts: [] }
@@ -37,6 +54,7 @@ pub fn Shares.new(words: [Word], answer: [Char], starters: [Size]) -> Shares {
     shares.gifts.push(Gift { letter, giver })
   }
 
+  proof counted_in(shares, starters)
   shares
 }
 
@@ -61,20 +79,38 @@ pub fn Shares.of(self, word: Size) -> List<Char> {
     result.count_of(letter) == @gifts.count_of(Gift { letter, giver: word })
   }
 
+  claim result.is_empty() == not @gives(word)
+
   @gifts.filter(gift => gift.giver == word).map(gift => gift.letter)
 }
 
 // Returns the indexes of the words that supply any letter.
-fn Shares.contributors(self) -> List<Size> { Set.of(@gifts.map(gift => gift.giver)).keys() }
+fn Shares.contributors(self) -> List<Size> {
+  claim result.size == @word_count() and every gift in @gifts { result.has(gift.giver) }
+
+  var found = List<Size>()
+  for word in 0..@words.size {
+    invariant found.size == range_list(0, word).count(earlier => @gives(earlier))
+    invariant every gift in @gifts { gift.giver >= word or found.has(gift.giver) }
+
+    if @size_of(word) > 0 { found.push(word) }
+  }
+
+  found
+}
 
 // Brings in more words, earliest first, until there are `max_words` or no more can have a letter.
 // Then it evens out their shares as far as their letters allow.
 pub fn Shares.spread(edit self, max_words: Int) {
   claim @words == old @words and @letters() == (old self).letters()
+  claim @word_count() <= max((old self).word_count(), max_words)
   claim never panics
 
   var members = @contributors()
+  spec most = max(@word_count(), max_words)
   for word in 0..@words.size {
+    invariant members.size <= most and every gift in @gifts { members.has(gift.giver) }
+
     if members.size >= min(max_words, @gifts.size) { break }
     if @size_of(word) == 0 and @gain_letter(word) { members.push(word) }
   }
@@ -82,13 +118,19 @@ pub fn Shares.spread(edit self, max_words: Int) {
   // This ends, since each move lowers the sum of the squares of the shares.
   members.sort()
   loop {
+    invariant every gift in @gifts { members.has(gift.giver) }
+
     var has_moved = false
     for word in members {
+      invariant every gift in @gifts { members.has(gift.giver) }
+
       if @gain_letter(word) { has_moved = true }
     }
 
-    if not has_moved { return }
+    if not has_moved { break }
   }
+
+  proof counted_in(self, members)
 }
 
 fn Shares.size_of(self, word: Size) -> Int { @gifts.count(gift => gift.giver == word) }

@@ -6,6 +6,9 @@ pub type Lexicon {
   by_letters: Map<Word, List<Word>> = Map(),  // The key is a word's letters in sorted order.
 }
   claim every word in @listed { @readings(word).has(word) }
+  claim every letters, found in @by_letters {
+    every word in found { @listed.has(word) and is_permutation(word, letters) }
+  }
 
 pub fn Lexicon.new(listed: [Word]) -> Lexicon {
   claim result.listed == listed
@@ -34,6 +37,9 @@ pub spec fn has_one_reading(word: [Char], listed: [Word]) -> Bool {
 // Returns another listed word that has the same letters, if there is one.
 pub fn Lexicon.anagram_of(self, word: [Char]) -> Word? {
   claim if result is none { has_one_reading(word, @listed) }
+  claim if result is some(other) {
+    @listed.has(other) and is_permutation(other, word) and other != word
+  }
 
   @readings(word).first_where(other => other != word)
 }

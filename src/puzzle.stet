@@ -3,10 +3,10 @@ import random { Rng }
 import ./cover
 import ./lexicon { Lexicon, has_one_reading }
 import ./pairs { Pairs }
-import ./screening { LeftOut, has_no_repeats }
+import ./screening { LeftOut, has_no_repeats, usable_words }
 import ./scramble { can_scramble, scramble }
 import ./shares { Gift, Shares }
-import ./words { Entry, Word, spell }
+import ./words { Entry, Word, total_of }
 
 pub type WordCount = Int where it >= 1, "must be at least 1"
 
@@ -35,6 +35,9 @@ pub data NoPuzzle { obstacle: Obstacle, left_out: List<LeftOut> }
 fn Request.listed(self) -> List<Word> {
   claim every entry in @spelling { result.has(entry.letters) }
   claim every word in @dictionary { result.has(word) }
+  claim every word in result {
+    @dictionary.has(word) or any entry in @spelling { entry.letters == word }
+  }
 
   @spelling.map(entry => entry.letters) + @dictionary
 }
@@ -67,6 +70,13 @@ spec fn is_fair(row: Row, listed: [Word]) -> Bool {
     and not listed.has(row.scramble)
 }
 
+// `missing` has each letter as often as the words fall short of the answer, which they do.
+spec fn is_shortfall(missing: [Char], words: [Word], answer: [Char]) -> Bool {
+  not missing.is_empty() and every letter: Char {
+    missing.count_of(letter) == max(answer.count_of(letter) - total_of(words, letter), 0)
+  }
+}
+
 // Fails with NoPuzzle if no choice of the usable words can supply the answer, or if `max_words` is
 // so tight that `max_steps` can't settle whether one does.
 pub fn make(request: Request) -> Puzzle {
@@ -93,11 +103,17 @@ pub fn make(request: Request) -> Puzzle {
   claim if succeeds { has_no_repeats(result.rows.map(row => row.word)) }
   claim if succeeds { result.rows.size <= request.max_words }
 
+  spec usable = usable_words(request.spelling, request.listed(), request.answer)
+  claim if fails NoPuzzle { obstacle: :lacks_letters(missing), .. } {
+    is_shortfall(missing, usable, request.answer)
+  }
+
   lexicon = Lexicon(request.listed())
   screened = screening.screen(request.spelling, lexicon, request.answer)
   var rng = random.new(request.seed), pool = screened.usable
   rng.shuffle(edit pool)
   prove has_no_repeats(pool)
+  prove every letter: Char { total_of(pool, letter) == total_of(usable, letter) }
   shares = share_out(pool, request.answer, request.max_words, request.max_steps) catch obstacle {
     fail NoPuzzle { obstacle, left_out: screened.left_out }
   }
@@ -160,7 +176,9 @@ fn share_out(pool: [Word], answer: [Char], max_words: WordCount, max_steps: Int)
   from pool
   claim if succeeds { result.words == pool and result.letters() == answer }
   claim if succeeds { result.word_count() <= max_words }
+  claim if fails :lacks_letters(missing) { is_shortfall(missing, pool, answer) }
 
+  proof words.total_when_joined(pool)
   missing = cover.lacking(answer, pool.flat_map(word => word))
   if not missing.is_empty() { fail Obstacle.lacks_letters(missing.sorted()) }
 

@@ -26,8 +26,38 @@ pub spec fn has_no_repeats(list: [Word]) -> Bool {
   }
 }
 
+// The word has only letters, in more than one order, with one reading and a letter to give.
+pub spec fn is_usable(entry: Entry, listed: [Word], answer: [Char]) -> Bool {
+  entry.has_only_letters()
+    and (any a in entry.letters {
+      any b in entry.letters { a != b }
+    })
+    and has_one_reading(entry.letters, listed)
+    and any letter in entry.letters { answer.has(letter) }
+}
+
+// The usable spelling words, each once.
+pub spec fn usable_words(spelling: [Entry], listed: [Word], answer: [Char]) -> [Word] {
+  claim has_no_repeats(result)
+  claim every word in result {
+    any entry in spelling { entry.letters == word and is_usable(entry, listed, answer) }
+  }
+
+  claim every entry in spelling {
+    if is_usable(entry, listed, answer) { result.has(entry.letters) }
+  }
+
+  claim result.size <= spelling.size
+
+  last = spelling.last() else return []
+  earlier = usable_words(spelling[..spelling.size - 1], listed, answer)
+  is_new = is_usable(last, listed, answer) and not earlier.has(last.letters)
+  if is_new { earlier + [last.letters] } else { earlier }
+}
+
 // Sorts the spelling words into those that can be used and those that can't, without repeats.
 pub fn screen(spelling: [Entry], lexicon: Lexicon, answer: [Char]) -> Screened {
+  claim result.usable == usable_words(spelling, lexicon.listed, answer)
   claim every word in result.usable { has_one_reading(word, lexicon.listed) and can_scramble(word) }
   claim every word in result.usable {
     any entry in spelling { entry.letters == word }
@@ -35,19 +65,15 @@ pub fn screen(spelling: [Entry], lexicon: Lexicon, answer: [Char]) -> Screened {
 
   claim has_no_repeats(result.usable)
 
-  var usable = Set<Word>(), left_out = List<LeftOut>(), seen = Set<Text>()
-  for entry in spelling {
-    invariant every word in usable { has_one_reading(word, lexicon.listed) and can_scramble(word) }
-    invariant every word in usable {
-      any given in spelling { given.letters == word }
-    }
+  var usable = Set<Word>(), left_out = List<LeftOut>(), reported = Set<Text>()
+  for done, entry in spelling {
+    invariant usable.keys() == usable_words(spelling[..done], lexicon.listed, answer)
 
-    if seen.has(entry.text) { continue }
-    seen.add(entry.text)
-    if objection(entry, lexicon, answer) is some(reason) {
-      left_out.push(LeftOut { text: entry.text, reason })
-    } else {
-      usable.add(entry.letters)
+    match objection(entry, lexicon, answer) {
+      none => usable.add(entry.letters)
+      some(reason) => if reported.add(entry.text) {
+        left_out.push(LeftOut { text: entry.text, reason })
+      }
     }
   }
 
@@ -55,6 +81,8 @@ pub fn screen(spelling: [Entry], lexicon: Lexicon, answer: [Char]) -> Screened {
 }
 
 fn objection(entry: Entry, lexicon: Lexicon, answer: [Char]) -> Reason? {
+  claim (result is none) == is_usable(entry, lexicon.listed, answer)
+
   if not entry.has_only_letters() { return :not_only_letters }
   if not can_scramble(entry.letters) { return :one_order }
   if lexicon.anagram_of(entry.letters) is some(other) { return :has_anagram(other) }

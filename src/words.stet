@@ -12,6 +12,19 @@ pub data Entry {
 // Returns false for a word such as DON'T, which boxes of letters would misspell.
 pub fn Entry.has_only_letters(self) -> Bool { @text.char_count() == @letters.size }
 
+// How many of this letter the words have between them.
+pub spec fn total_of(words: [Word], letter: Char) -> Int {
+  words.sum(word => word.count_of(letter))
+}
+
+pub proof fn total_when_joined(words: [Word]) {
+  claim every letter: Char {
+    words.flat_map(word => word).count_of(letter) == total_of(words, letter)
+  }
+
+  if words.size > 0 { total_when_joined(words[..words.size - 1]) }
+}
+
 pub fn spell(letters: [Char]) -> Text {
   var text = ""
   for letter in letters { text.push_char(letter) }

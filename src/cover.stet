@@ -1,11 +1,20 @@
 // Finds a few words that have all of the answer's letters between them.
-import ./words { Word }
+import ./words { Word, has_no_repeats, total_of }
+
+part proofs/cover
+
+// `whole` has each of these letters at least as often.
+pub spec fn fits_in(letters: [Char], whole: [Char]) -> Bool {
+  every letter: Char { letters.count_of(letter) <= whole.count_of(letter) }
+}
 
 // Returns the letters of `needed` that are left once `supply` has given all it can, with repeats.
 pub fn lacking(needed: [Char], supply: [Char]) -> List<Char> {
   claim every letter: Char {
     result.count_of(letter) == max(needed.count_of(letter) - supply.count_of(letter), 0)
   }
+
+  claim result.is_empty() == fits_in(needed, supply)
 
   var left = copy needed
   for done, letter in supply {
@@ -16,6 +25,7 @@ pub fn lacking(needed: [Char], supply: [Char]) -> List<Char> {
     if left.find(letter) is some(at) { _ = left.remove(at) }
   }
 
+  prove if left.size > 0 { left.count_of(left[0]) > 0 }
   left
 }
 
@@ -26,6 +36,18 @@ pub spec fn stock(words: [Word], chosen: [Size], letter: Char) -> Int {
 
 pub spec fn covers(words: [Word], chosen: [Size], answer: [Char]) -> Bool {
   every letter: Char { answer.count_of(letter) <= stock(words, chosen, letter) }
+}
+
+// These are at most `max_words` different words from the list, with all the answer's letters.
+pub spec fn is_choice(choice: [Word], words: [Word], answer: [Char], max_words: Int) -> Bool {
+  choice.size <= max_words
+    and has_no_repeats(choice)
+    and (every word in choice { words.has(word) })
+    and every letter: Char { answer.count_of(letter) <= total_of(choice, letter) }
+}
+
+pub spec fn can_supply(words: [Word], answer: [Char], max_words: Int) -> Bool {
+  any choice: List<Word> { is_choice(choice, words, answer, max_words) }
 }
 
 // A list has no more indexes than it has items.
@@ -59,6 +81,8 @@ pub fn find(words: [Word], answer: [Char], max_words: Int, max_steps: Int) -> Li
     chosen.size <= max(max_words, 0) and covers(words, chosen, answer)
   }
 
+  claim if succeeds and result is none { not can_supply(words, answer, max_words) }
+
   var steps_left = max_steps
   offers = List.filled_by(words.size, word => Offer { word, letters: words[word] })
   prove every chosen: List<Size> {
@@ -67,34 +91,47 @@ pub fn find(words: [Word], answer: [Char], max_words: Int, max_steps: Int) -> Li
     }
   }
 
+  prove every chosen: List<Size> { picks(offers, chosen) <= chosen.size } by {
+    few_indexes(chosen, words.size)
+  }
+
+  proof chosen_by_index(words, answer, max_words)
   search(offers, answer, max_words, edit steps_left)
 }
 
 // This is a set cover, so the search backtracks. It gives up on a branch only when that can't work.
 fn search(earlier_offers: [Offer], needed: [Char], room: Int, edit steps_left: Int) -> List<Size>? {
+  proved require is_distinct(earlier_offers)
   claim if succeeds and result is some(chosen) {
     chosen.size <= max(room, 0) and meets(earlier_offers, chosen, needed)
   }
 
+  claim if succeeds and result is none { not has_cover(earlier_offers, needed, room) }
+
   if needed.is_empty() { return List<Size>() }
+  proof needs_an_offer(earlier_offers, needed, needed[0], room)
   if room <= 0 { return none }
 
   var offers = useful(earlier_offers, needed)
   offers.sort_by(offer => -offer.letters.size)
+  prove has_same_covers(offers, earlier_offers, needed, room)
   drop_too_small(edit offers, needed, room)
+  proof needs_all_letters(offers, needed, room)
   if not lacking(needed, offers.flat_map(offer => offer.letters)).is_empty() { return none }
 
   // Some word has to give the scarcest letter, and there are the fewest ways to choose that one.
   scarcest = try needed.min_by(letter => offers.count(offer => offer.letters.has(letter)))
   loop {
-    invariant is_within(offers, earlier_offers)
+    invariant has_same_covers(offers, earlier_offers, needed, room)
+    invariant is_distinct(offers) and is_largest_first(offers)
 
-    tried = offers.remove(try offers.find_where(offer => offer.letters.has(scarcest)))
-    if search(offers, lacking(needed, tried.letters), room - 1, edit steps_left) is some(others) {
-      prove every letter: Char {
-        offered(offers, others, letter) <= offered(offers, others + [tried.word], letter)
-      }
-
+    proof needs_an_offer(offers, needed, scarcest, room)
+    spec before = offers
+    at = try offers.find_where(offer => offer.letters.has(scarcest))
+    tried = offers.remove(at)
+    left = lacking(needed, tried.letters)
+    if search(offers, left, room - 1, edit steps_left) is some(others) {
+      proof one_more_word(before, at, others)
       return others + [tried.word]
     }
 
@@ -102,35 +139,52 @@ fn search(earlier_offers: [Offer], needed: [Char], room: Int, edit steps_left: I
     steps_left -= offers.size + 1
 
     // If this word is in no cover, neither is one that offers only some of the same letters.
-    offers.retain(offer => not lacking(offer.letters, tried.letters).is_empty())
+    drop_lesser(edit offers, tried)
+    proof after_dead_end(before, at, offers, needed, left, room)
     drop_too_small(edit offers, needed, room)
   }
 }
 
-spec fn is_within(fewer: [Offer], more: [Offer]) -> Bool {
-  every chosen: List<Size> {
-    every letter: Char {
-      offered(fewer, chosen, letter) <= offered(more, chosen, letter)
-    }
-  }
+fn drop_lesser(edit offers: List<Offer>, tried: Offer) {
+  claim offers == (old offers).filter(offer => not fits_in(offer.letters, tried.letters))
+
+  offers.retain(offer => not lacking(offer.letters, tried.letters).is_empty())
 }
 
 // Drops each offer that would fall short even beside the largest ones, which come first.
 fn drop_too_small(edit offers: List<Offer>, needed: [Char], room: Int) {
   require room >= 1
-  claim is_within(offers, old offers)
+  proved require is_distinct(offers) and is_largest_first(offers)
+  claim is_distinct(offers) and is_largest_first(offers)
+  claim has_same_covers(offers, old offers, needed, room)
 
   from_others = offers.first_items(room - 1).sum(offer => offer.letters.size)
   offers.retain(offer => offer.letters.size + from_others >= needed.size)
+  prove every chosen: List<Size> {
+    if is_cover(old offers, chosen, needed, room) { is_cover(offers, chosen, needed, room) }
+  } by {
+    picks_are_large_enough(old offers, chosen, needed, room)
+    survives(
+      old offers,
+      offer => offer.letters.size + from_others >= needed.size,
+      chosen,
+      needed,
+      room,
+    )
+  }
 }
 
 // Cuts each offer down to the part that's needed, and leaves it out if no part is.
 fn useful(offers: [Offer], needed: [Char]) -> List<Offer> {
-  claim is_within(result, offers)
+  proved require is_distinct(offers)
+  claim is_distinct(result) and is_within(result, offers) and gives_as_much(result, offers, needed)
 
   var kept = List<Offer>()
   for done, offer in offers {
-    invariant is_within(kept, offers[..done])
+    invariant is_within(kept, offers[..done]) and gives_as_much(kept, offers[..done], needed)
+    invariant is_distinct(kept) and every cut in kept {
+      any i in 0..done { offers[i].word == cut.word }
+    }
 
     letters = lacking(offer.letters, lacking(offer.letters, needed))
     if not letters.is_empty() { kept.push(Offer { word: offer.word, letters }) }

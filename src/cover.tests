@@ -7,7 +7,7 @@ fn found(list: Str, answer: Str, max_words: Size, max_steps: Int = 1000) -> List
 }
 
 // For ABCDEF in two words, the search begins with the first of these, which is in no cover.
-const dead_end = "abde abc def cd fe"
+const trap = "abde abc def cd fe"
 
 test "repeated letters are lacking as often as they're missed" {
   expect spell(lacking(letters_of("banana"), letters_of("cab"))) == "NANA"
@@ -25,8 +25,8 @@ test "a short word is kept if the longest others just make up for it" {
 
 test "it gives up at a dead end that it has no steps for, and nowhere else" {
   expect found("abde abc def cx fx", "abcdef", 3, max_steps: 0) == [0, 1, 2]
-  expect found(dead_end, "abcdef", 2, max_steps: 4) fails OutOfSteps {}
-  expect found(dead_end, "abcdef", 2, max_steps: 5) == [1, 2]
+  expect found(trap, "abcdef", 2, max_steps: 4) fails OutOfSteps {}
+  expect found(trap, "abcdef", 2, max_steps: 5) == [1, 2]
 }
 
 test "a word is used only once" {

@@ -1,12 +1,12 @@
 // Makes a whole puzzle: chooses its words, circles their letters and scrambles them.
 import random { Rng }
-import ./cover
+import ./cover { can_supply }
 import ./lexicon { Lexicon, has_one_reading }
 import ./pairs { Pairs }
-import ./screening { LeftOut, has_no_repeats, usable_words }
+import ./screening { LeftOut, usable_words }
 import ./scramble { can_scramble, scramble }
 import ./shares { Gift, Shares }
-import ./words { Entry, Word, total_of }
+import ./words { Entry, Word, has_no_repeats, total_of }
 
 pub type WordCount = Int where it >= 1, "must be at least 1"
 
@@ -108,6 +108,15 @@ pub fn make(request: Request) -> Puzzle {
     is_shortfall(missing, usable, request.answer)
   }
 
+  claim if fails NoPuzzle { obstacle: :needs_more_words, .. } {
+    not can_supply(usable, request.answer, request.max_words)
+  }
+
+  // Raising `max_words` is only suggested when the words do have all the letters.
+  claim if fails NoPuzzle { obstacle: :needs_more_words | :search_too_long, .. } {
+    every letter: Char { request.answer.count_of(letter) <= total_of(usable, letter) }
+  }
+
   lexicon = Lexicon(request.listed())
   screened = screening.screen(request.spelling, lexicon, request.answer)
   var rng = random.new(request.seed), pool = screened.usable
@@ -177,6 +186,10 @@ fn share_out(pool: [Word], answer: [Char], max_words: WordCount, max_steps: Int)
   claim if succeeds { result.words == pool and result.letters() == answer }
   claim if succeeds { result.word_count() <= max_words }
   claim if fails :lacks_letters(missing) { is_shortfall(missing, pool, answer) }
+  claim if fails :needs_more_words { not can_supply(pool, answer, max_words) }
+  claim if fails :needs_more_words | :search_too_long {
+    every letter: Char { answer.count_of(letter) <= total_of(pool, letter) }
+  }
 
   proof words.total_when_joined(pool)
   missing = cover.lacking(answer, pool.flat_map(word => word))

@@ -1,7 +1,7 @@
 // Decides which spelling words may go on a sheet.
 import ./lexicon { Lexicon, has_one_reading }
 import ./scramble { can_scramble }
-import ./words { Entry, Word, spell }
+import ./words { Entry, Word, has_no_repeats, spell }
 
 pub type Reason = has_anagram(Word) | not_only_letters | one_order | nothing_to_give
 
@@ -19,12 +19,6 @@ pub fn LeftOut.message(self) -> Text {
 }
 
 pub data Screened { usable: List<Word>, left_out: List<LeftOut> }
-
-pub spec fn has_no_repeats(list: [Word]) -> Bool {
-  every i in 0..list.size {
-    every j in 0..i { list[j] != list[i] }
-  }
-}
 
 // The word has only letters, in more than one order, with one reading and a letter to give.
 pub spec fn is_usable(entry: Entry, listed: [Word], answer: [Char]) -> Bool {

@@ -12,6 +12,12 @@ pub data Entry {
 // Returns false for a word such as DON'T, which boxes of letters would misspell.
 pub fn Entry.has_only_letters(self) -> Bool { @text.char_count() == @letters.size }
 
+pub spec fn has_no_repeats(list: [Word]) -> Bool {
+  every i in 0..list.size {
+    every j in 0..i { list[j] != list[i] }
+  }
+}
+
 // How many of this letter the words have between them.
 pub spec fn total_of(words: [Word], letter: Char) -> Int {
   words.sum(word => word.count_of(letter))

@@ -1,0 +1,314 @@
+// Why each branch that the search gives up on has no cover in it.
+part of cover
+
+spec fn picks(offers: [Offer], chosen: [Size]) -> Int {
+  offers.count(offer => chosen.has(offer.word))
+}
+
+spec fn picked_size(offers: [Offer], chosen: [Size]) -> Int {
+  offers.sum(offer => if chosen.has(offer.word) { offer.letters.size } else { 0 })
+}
+
+spec fn is_cover(offers: [Offer], chosen: [Size], needed: [Char], room: Int) -> Bool {
+  picks(offers, chosen) <= room and meets(offers, chosen, needed)
+}
+
+spec fn has_cover(offers: [Offer], needed: [Char], room: Int) -> Bool {
+  any chosen: List<Size> { is_cover(offers, chosen, needed, room) }
+}
+
+spec fn is_distinct(offers: [Offer]) -> Bool { offers.all_distinct(offer => offer.word) }
+
+spec fn is_largest_first(offers: [Offer]) -> Bool {
+  every j in 0..offers.size {
+    every i in 0..j { offers[i].letters.size >= offers[j].letters.size }
+  }
+}
+
+// No choice among `fewer` offers more than it does among `more`.
+spec fn is_within(fewer: [Offer], more: [Offer]) -> Bool {
+  every chosen: List<Size> {
+    every letter: Char {
+      offered(fewer, chosen, letter) <= offered(more, chosen, letter)
+    }
+  }
+}
+
+// No choice lost a letter that's needed, when `whole` was cut down.
+spec fn gives_as_much(cut: [Offer], whole: [Offer], needed: [Char]) -> Bool {
+  every chosen: List<Size> {
+    picks(cut, chosen) <= picks(whole, chosen) and every letter: Char {
+      offered(cut, chosen, letter) >= min(offered(whole, chosen, letter), needed.count_of(letter))
+    }
+  }
+}
+
+// Narrowing `more` to `fewer` made up no letters, and lost no cover.
+spec fn has_same_covers(fewer: [Offer], more: [Offer], needed: [Char], room: Int) -> Bool {
+  is_within(fewer, more) and every chosen: List<Size> {
+    if is_cover(more, chosen, needed, room) { is_cover(fewer, chosen, needed, room) }
+  }
+}
+
+proof fn one_more_word(offers: [Offer], at: Int, others: [Size]) {
+  require 0 <= at < offers.size
+  claim every letter: Char {
+    offered(offers, others + [offers[at].word], letter)
+      >= offered(offers.without(at), others, letter) + offers[at].letters.count_of(letter)
+  }
+
+  prove every letter: Char {
+    offered(offers.without(at), others, letter)
+      <= offered(offers.without(at), others + [offers[at].word], letter)
+  }
+}
+
+proof fn needs_an_offer(offers: [Offer], needed: [Char], letter: Char, room: Int) {
+  require needed.has(letter)
+  claim if has_cover(offers, needed, room) {
+    room >= 1 and any offer in offers { offer.letters.has(letter) }
+  }
+
+  prove needed.count_of(letter) > 0
+  prove every chosen: List<Size> {
+    if picks(offers, chosen) <= 0 or not any offer in offers { offer.letters.has(letter) } {
+      offered(offers, chosen, letter) == 0
+    }
+  }
+}
+
+proof fn needs_all_letters(offers: [Offer], needed: [Char], room: Int) {
+  claim if has_cover(offers, needed, room) {
+    fits_in(needed, offers.flat_map(offer => offer.letters))
+  }
+
+  all_letters(offers)
+  prove every chosen: List<Size> {
+    every letter: Char {
+      offered(offers, chosen, letter) <= offers.sum(offer => offer.letters.count_of(letter))
+    }
+  }
+}
+
+proof fn no_longer_if_it_fits(letters: [Char], whole: [Char]) {
+  require fits_in(letters, whole)
+  claim letters.size <= whole.size
+
+  if letters.size > 0 {
+    last = letters[letters.size - 1]
+    prove letters.count_of(last) > 0
+    prove whole.has(last)
+    no_longer_if_it_fits(letters[..letters.size - 1], whole.without(whole.find(last) else 0))
+  }
+}
+
+spec fn picked_letters(offers: [Offer], chosen: [Size]) -> [Char] {
+  claim result.size == picked_size(offers, chosen)
+  claim every letter: Char { result.count_of(letter) == offered(offers, chosen, letter) }
+
+  last = offers.last() else return []
+  earlier = picked_letters(offers[..offers.size - 1], chosen)
+  if chosen.has(last.word) { earlier + last.letters } else { earlier }
+}
+
+// Of the first `count` offers, the chosen ones other than `at` have no more letters than as many of
+// the largest.
+proof fn largest_give_most(offers: [Offer], chosen: [Size], at: Int, count: Int) {
+  require is_largest_first(offers), 0 <= at < offers.size, chosen.has(offers[at].word)
+  require 0 <= count <= offers.size
+
+  spec others = picks(offers[..count], chosen) - Int(at < count)
+  claim 0 <= others <= count
+    and picked_size(offers[..count], chosen)
+        - (if at < count { offers[at].letters.size } else { 0 })
+      <= offers[..others].sum(offer => offer.letters.size)
+
+  if count > 0 { largest_give_most(offers, chosen, at, count - 1) }
+}
+
+proof fn picks_are_large_enough(offers: [Offer], chosen: [Size], needed: [Char], room: Int) {
+  require is_largest_first(offers), room >= 1, is_cover(offers, chosen, needed, room)
+
+  spec from_others = offers[..min(room - 1, offers.size)].sum(offer => offer.letters.size)
+  claim every offer in offers {
+    if chosen.has(offer.word) { offer.letters.size + from_others >= needed.size }
+  }
+
+  no_longer_if_it_fits(needed, picked_letters(offers, chosen))
+  prove every at in 0..offers.size {
+    if chosen.has(offers[at].word) { offers[at].letters.size + from_others >= needed.size }
+  } by {
+    largest_give_most(offers, chosen, at, offers.size)
+  }
+}
+
+// Dropping offers that weren't chosen leaves a cover as it was.
+proof fn survives(
+  offers: [Offer],
+  keep: fn(Offer) -> Bool,
+  chosen: [Size],
+  needed: [Char],
+  room: Int,
+) {
+  require is_cover(offers, chosen, needed, room)
+  require every offer in offers {
+    if chosen.has(offer.word) { keep(offer) }
+  }
+
+  claim is_cover(offers.filter(keep), chosen, needed, room)
+}
+
+// If the rest can't finish what the offer at `at` starts, then no cover has that offer, or one that
+// has only some of its letters.
+proof fn dead_end(
+  offers: [Offer],
+  at: Int,
+  chosen: List<Size>,
+  needed: [Char],
+  left: [Char],
+  room: Int,
+) {
+  require is_distinct(offers), 0 <= at < offers.size, is_cover(offers, chosen, needed, room)
+  require every letter: Char {
+    left.count_of(letter) == max(needed.count_of(letter) - offers[at].letters.count_of(letter), 0)
+  }
+
+  require not has_cover(offers.without(at), left, room - 1)
+  claim is_cover(offers.without(at), chosen, needed, room)
+  claim every offer in offers.without(at) {
+    if chosen.has(offer.word) { not fits_in(offer.letters, offers[at].letters) }
+  }
+
+  rest = offers.without(at)
+  prove not is_cover(rest, chosen, left, room - 1)
+  prove not chosen.has(offers[at].word)
+  prove is_cover(rest, chosen, needed, room)
+  prove is_distinct(rest)
+  prove every i in 0..rest.size {
+    if chosen.has(rest[i].word) { not fits_in(rest[i].letters, offers[at].letters) }
+  } by {
+    fewer = chosen.filter(word => word != rest[i].word)
+    without_one(rest, i, chosen, fewer)
+    prove not is_cover(rest, fewer, left, room - 1)
+  }
+}
+
+proof fn after_dead_end(
+  offers: [Offer],
+  at: Int,
+  kept: [Offer],
+  needed: [Char],
+  left: [Char],
+  room: Int,
+) {
+  require is_distinct(offers), is_largest_first(offers), 0 <= at < offers.size
+  require every letter: Char {
+    left.count_of(letter) == max(needed.count_of(letter) - offers[at].letters.count_of(letter), 0)
+  }
+
+  require not has_cover(offers.without(at), left, room - 1)
+  require kept == offers.without(at).filter(offer => not fits_in(offer.letters, offers[at].letters))
+  claim is_distinct(kept) and is_largest_first(kept) and has_same_covers(kept, offers, needed, room)
+
+  prove every chosen: List<Size> {
+    if is_cover(offers, chosen, needed, room) { is_cover(kept, chosen, needed, room) }
+  } by {
+    dead_end(offers, at, chosen, needed, left, room)
+    tried = offers[at]
+    survives(
+      offers.without(at),
+      offer => not fits_in(offer.letters, tried.letters),
+      chosen,
+      needed,
+      room,
+    )
+  }
+}
+
+proof fn without_one(offers: [Offer], at: Int, chosen: [Size], fewer: [Size]) {
+  require is_distinct(offers), 0 <= at < offers.size, chosen.has(offers[at].word)
+  require fewer == chosen.filter(word => word != offers[at].word)
+  claim picks(offers, fewer) == picks(offers, chosen) - 1
+  claim every letter: Char {
+    offered(offers, fewer, letter)
+      == offered(offers, chosen, letter) - offers[at].letters.count_of(letter)
+  }
+
+  prove every i, offer in offers {
+    fewer.has(offer.word) == (i != at and chosen.has(offer.word))
+  }
+
+  count_differs_at(offers, at, offer => fewer.has(offer.word), offer => chosen.has(offer.word))
+  prove every letter: Char {
+    offered(offers, fewer, letter)
+      == offered(offers, chosen, letter) - offers[at].letters.count_of(letter)
+  } by {
+    sum_differs_at(
+      offers,
+      at,
+      offer => if fewer.has(offer.word) { offer.letters.count_of(letter) } else { 0 },
+      offer => if chosen.has(offer.word) { offer.letters.count_of(letter) } else { 0 },
+    )
+  }
+}
+
+proof fn all_letters(offers: [Offer]) {
+  claim every letter: Char {
+    offers.flat_map(offer => offer.letters).count_of(letter)
+      == offers.sum(offer => offer.letters.count_of(letter))
+  }
+
+  if offers.size > 0 { all_letters(offers[..offers.size - 1]) }
+}
+
+// Returns where the chosen words are in the list.
+spec fn indexes_of(choice: [Word], words: [Word]) -> [Size] {
+  claim result.size <= choice.size
+  claim every at in result { at < words.size and choice.has(words[at]) }
+
+  last = choice.last() else return []
+  earlier = indexes_of(choice[..choice.size - 1], words)
+  if words.find(last) is some(at) and Size.of(at) is some(index) {
+    earlier + [index]
+  } else {
+    earlier
+  }
+}
+
+proof fn stock_of_choice(choice: [Word], words: List<Word>, letter: Char) {
+  require has_no_repeats(choice), every word in choice { words.has(word) }
+  claim stock(words, indexes_of(choice, words), letter) == total_of(choice, letter)
+
+  if choice.last() is some(last) {
+    stock_of_choice(choice[..choice.size - 1], words, letter)
+    (earlier, chosen) = (indexes_of(choice[..choice.size - 1], words), indexes_of(choice, words))
+    at = words.find(last) else 0
+    prove not earlier.has(at)
+    sum_differs_at(
+      range_list(0, words.size),
+      at,
+      i => if chosen.has(i) { (words.get(i) else []).count_of(letter) } else { 0 },
+      i => if earlier.has(i) { (words.get(i) else []).count_of(letter) } else { 0 },
+    )
+  }
+}
+
+proof fn chosen_by_index(words: List<Word>, answer: [Char], max_words: Int) {
+  claim if can_supply(words, answer, max_words) {
+    any chosen: List<Size> { chosen.size <= max_words and covers(words, chosen, answer) }
+  }
+
+  prove every choice: List<Word> {
+    if is_choice(choice, words, answer, max_words) {
+      any chosen: List<Size> { chosen.size <= max_words and covers(words, chosen, answer) }
+    }
+  } by {
+    prove every letter: Char {
+      stock(words, indexes_of(choice, words), letter) == total_of(choice, letter)
+    } by {
+      stock_of_choice(choice, words, letter)
+    }
+
+    prove covers(words, indexes_of(choice, words), answer)
+  }
+}

@@ -82,6 +82,7 @@ pub fn find(words: [Word], answer: [Char], max_words: Int, max_steps: Int) -> Li
   }
 
   claim if succeeds and result is none { not can_supply(words, answer, max_words) }
+  claim if max_words >= words.size { succeeds }
 
   var steps_left = max_steps
   offers = List.filled_by(words.size, word => Offer { word, letters: words[word] })
@@ -107,6 +108,7 @@ fn search(earlier_offers: [Offer], needed: [Char], room: Int, edit steps_left: I
   }
 
   claim if succeeds and result is none { not has_cover(earlier_offers, needed, room) }
+  claim if room >= earlier_offers.size { succeeds }
 
   if needed.is_empty() { return List<Size>() }
   proof needs_an_offer(earlier_offers, needed, needed[0], room)
@@ -119,11 +121,16 @@ fn search(earlier_offers: [Offer], needed: [Char], room: Int, edit steps_left: I
   proof needs_all_letters(offers, needed, room)
   if not lacking(needed, offers.flat_map(offer => offer.letters)).is_empty() { return none }
 
+  proof choose_all(offers, needed, room)
+
   // Some word has to give the scarcest letter, and there are the fewest ways to choose that one.
   scarcest = try needed.min_by(letter => offers.count(offer => offer.letters.has(letter)))
   loop {
     invariant has_same_covers(offers, earlier_offers, needed, room)
-    invariant is_distinct(offers) and is_largest_first(offers)
+    invariant is_distinct(offers)
+      and is_largest_first(offers)
+      and offers.size <= earlier_offers.size
+    invariant if room >= earlier_offers.size { has_cover(offers, needed, room) }
 
     proof needs_an_offer(offers, needed, scarcest, room)
     spec before = offers
@@ -135,6 +142,7 @@ fn search(earlier_offers: [Offer], needed: [Char], room: Int, edit steps_left: I
       return others + [tried.word]
     }
 
+    proof no_dead_end(before, at, needed, left, room)
     if steps_left <= offers.size { fail OutOfSteps {} }
     steps_left -= offers.size + 1
 
@@ -155,7 +163,7 @@ fn drop_lesser(edit offers: List<Offer>, tried: Offer) {
 fn drop_too_small(edit offers: List<Offer>, needed: [Char], room: Int) {
   require room >= 1
   proved require is_distinct(offers) and is_largest_first(offers)
-  claim is_distinct(offers) and is_largest_first(offers)
+  claim is_distinct(offers) and is_largest_first(offers) and offers.size <= old offers.size
   claim has_same_covers(offers, old offers, needed, room)
 
   from_others = offers.first_items(room - 1).sum(offer => offer.letters.size)
@@ -177,6 +185,7 @@ fn drop_too_small(edit offers: List<Offer>, needed: [Char], room: Int) {
 // Cuts each offer down to the part that's needed, and leaves it out if no part is.
 fn useful(offers: [Offer], needed: [Char]) -> List<Offer> {
   proved require is_distinct(offers)
+  claim result.size <= offers.size
   claim is_distinct(result) and is_within(result, offers) and gives_as_much(result, offers, needed)
 
   var kept = List<Offer>()

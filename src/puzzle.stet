@@ -117,6 +117,11 @@ pub fn make(request: Request) -> Puzzle {
     every letter: Char { request.answer.count_of(letter) <= total_of(usable, letter) }
   }
 
+  // With room for every word, only a lack of letters is a reason to fail.
+  claim if fails and request.max_words >= usable.size {
+    fails NoPuzzle { obstacle: :lacks_letters(_), .. }
+  }
+
   lexicon = Lexicon(request.listed())
   screened = screening.screen(request.spelling, lexicon, request.answer)
   var rng = random.new(request.seed), pool = screened.usable
@@ -183,6 +188,7 @@ proof fn one_more_giver(gifts: [Gift], giver: Size) {
 
 fn share_out(pool: [Word], answer: [Char], max_words: WordCount, max_steps: Int) -> Shares {
   from pool
+  proved require has_no_repeats(pool)
   claim if succeeds { result.words == pool and result.letters() == answer }
   claim if succeeds { result.word_count() <= max_words }
   claim if fails :lacks_letters(missing) { is_shortfall(missing, pool, answer) }
@@ -191,10 +197,13 @@ fn share_out(pool: [Word], answer: [Char], max_words: WordCount, max_steps: Int)
     every letter: Char { answer.count_of(letter) <= total_of(pool, letter) }
   }
 
+  claim if fails and max_words >= pool.size { fails :lacks_letters(_) }
+
   proof words.total_when_joined(pool)
   missing = cover.lacking(answer, pool.flat_map(word => word))
   if not missing.is_empty() { fail Obstacle.lacks_letters(missing.sorted()) }
 
+  prove if max_words >= pool.size { cover.is_choice(pool, pool, answer, max_words) }
   found = cover.find(pool, answer, max_words, max_steps) catch _ { fail Obstacle.search_too_long }
   starters = found else fail Obstacle.needs_more_words
   var shares = Shares(pool, answer, starters)

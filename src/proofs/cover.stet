@@ -261,6 +261,41 @@ proof fn all_letters(offers: [Offer]) {
   if offers.size > 0 { all_letters(offers[..offers.size - 1]) }
 }
 
+// With room for every offer, whichever is tried first leads to a cover.
+proof fn no_dead_end(offers: [Offer], at: Int, needed: [Char], left: [Char], room: Int) {
+  require 0 <= at < offers.size
+  require every letter: Char {
+    left.count_of(letter) == max(needed.count_of(letter) - offers[at].letters.count_of(letter), 0)
+  }
+
+  claim if room >= offers.size and has_cover(offers, needed, room) {
+    has_cover(offers.without(at), left, room - 1)
+  }
+
+  prove every chosen: List<Size> {
+    if room >= offers.size and is_cover(offers, chosen, needed, room) {
+      is_cover(offers.without(at), chosen, left, room - 1)
+    }
+  }
+}
+
+proof fn choose_all(offers: List<Offer>, needed: [Char], room: Int) {
+  claim if room >= offers.size and fits_in(needed, offers.flat_map(offer => offer.letters)) {
+    has_cover(offers, needed, room)
+  }
+
+  all_letters(offers)
+  chosen = offers.map(offer => offer.word)
+  prove every offer in offers { chosen.has(offer.word) }
+  prove every letter: Char {
+    offered(offers, chosen, letter) == offers.sum(offer => offer.letters.count_of(letter))
+  }
+
+  prove if room >= offers.size and fits_in(needed, offers.flat_map(offer => offer.letters)) {
+    is_cover(offers, chosen, needed, room)
+  }
+}
+
 // Returns where the chosen words are in the list.
 spec fn indexes_of(choice: [Word], words: [Word]) -> [Size] {
   claim result.size <= choice.size

@@ -83,9 +83,17 @@ pub fn find(words: [Word], answer: [Char], max_words: Int, max_steps: Int) -> Li
 
   claim if succeeds and result is none { not can_supply(words, answer, max_words) }
   claim if max_words >= words.size { succeeds }
+  claim terminates
 
   var steps_left = max_steps
-  offers = List.filled_by(words.size, word => Offer { word, letters: words[word] })
+  var offers = List<Offer>()
+  for word, letters in words {
+    invariant offers.size == word
+      and every i, offer in offers { offer.word == i and offer.letters == words[i] }
+
+    offers.push(Offer { word, letters })
+  }
+
   prove every chosen: List<Size> {
     every letter: Char {
       offered(offers, chosen, letter) == stock(words, chosen, letter)
@@ -166,7 +174,7 @@ fn drop_too_small(edit offers: List<Offer>, needed: [Char], room: Int) {
   claim is_distinct(offers) and is_largest_first(offers) and offers.size <= old offers.size
   claim has_same_covers(offers, old offers, needed, room)
 
-  from_others = offers.first_items(room - 1).sum(offer => offer.letters.size)
+  from_others = offers.first_items(room - 1).sum(offer => i128(offer.letters.size))
   offers.retain(offer => offer.letters.size + from_others >= needed.size)
   prove every chosen: List<Size> {
     if is_cover(old offers, chosen, needed, room) { is_cover(offers, chosen, needed, room) }

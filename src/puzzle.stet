@@ -122,6 +122,9 @@ pub fn make(request: Request) -> Puzzle {
     fails NoPuzzle { obstacle: :lacks_letters(_), .. }
   }
 
+  // Learning the pairs is only tested. It adds up counts, and looks up keys that it has stored.
+  claim never panics except ["deep recursion", Pairs.learn, pairs.is_vowel, prelude.Slice.sum]
+
   lexicon = Lexicon(request.listed())
   screened = screening.screen(request.spelling, lexicon, request.answer)
   var rng = random.new(request.seed), pool = screened.usable
@@ -198,6 +201,7 @@ fn share_out(pool: [Word], answer: [Char], max_words: WordCount, max_steps: Int)
   }
 
   claim if fails and max_words >= pool.size { fails :lacks_letters(_) }
+  claim never panics except ["deep recursion"]
 
   proof words.total_when_joined(pool)
   missing = cover.lacking(answer, pool.flat_map(word => word))

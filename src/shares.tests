@@ -1,3 +1,4 @@
+import random
 import ./words { letters_of, spell }
 
 fn shared_out(list: Str, answer: Str, max_words: Size = 99) -> List<Text> {
@@ -24,4 +25,36 @@ test "a word that has nothing to give is left out" {
 test "shares are even, among no more words than were asked for" {
   shares = shared_out("abcdef fedcba cdefab badcfe", "abcdef", max_words: 3)
   expect shares.map(share => share.size) == [2, 2, 2, 0]
+}
+
+// The sum of the squares of the shares, which is least when they're most even.
+fn unevenness(givers: [Size]) -> Int { givers.sum(giver => givers.count(other => other == giver)) }
+
+// Returns the least unevenness of any way to share the answer among `members`, by trying them all.
+fn least_unevenness(candidates: [Word], members: [Size], answer: [Char], givers: [Size]) -> Int? {
+  if givers.size == answer.size { return unevenness(givers) }
+
+  letter = answer[givers.size]
+  scores = members.filter_map(word => {
+    given =
+      List.filled_by(givers.size, i => i).count(i => givers[i] == word and answer[i] == letter)
+    if given == candidates[word].count(own => own == letter) { return none }
+    least_unevenness(candidates, members, answer, givers + [word])
+  })
+
+  scores.min()
+}
+
+test "no other way to share among the same words is more even" (seed: u32) {
+  var rng = random.new(seed)
+  alphabet = letters_of("abcde")
+  candidates = List.filled_by(4, _ => List.filled_by(1 + rng.below(5), _ => alphabet[rng.below(5)]))
+  var letters = candidates.flat_map(word => word)
+  rng.shuffle(edit letters)
+  answer = letters.first_items(1 + rng.below(8))
+
+  var shares = Shares(candidates, answer, [0, 1, 2, 3])
+  shares.spread(1 + rng.below(4))
+  givers = shares.gifts.map(gift => gift.giver)
+  expect least_unevenness(candidates, Set.of(givers).keys(), answer, []) == unevenness(givers)
 }

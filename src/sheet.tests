@@ -1,5 +1,5 @@
 import random { Rng }
-import ./page_reader { measured_chars, read_page }
+import ./page_reader { LetterBox, measured_chars, read_page }
 import ./words { letters_of }
 
 fn row_of(word: Str, scramble: Str, circled: [Int]) -> Row {
@@ -95,8 +95,12 @@ fn wide_rows(count: Int, size: Int) -> List<Row> {
 }
 
 fn expect_tidy_and_complete(sheet: Sheet) {
-  for version in Version.all {
-    page = read_page(sheet.svg(version))
+  (worksheet, key) = (read_page(sheet.svg(:worksheet)), read_page(sheet.svg(:key)))
+  solution = letters_of(sheet.answer) + sheet.rows.flat_map(row => row.word)
+  expect key.boxes.map(drawn => drawn.letter) == solution.map(letter => "{letter}")
+  expect worksheet.boxes == key.boxes.map(drawn => LetterBox { ..drawn, letter: "" })
+
+  for page in [worksheet, key] {
     page.expect_tidy()
 
     panel = page.panel else panic("a page has a panel")

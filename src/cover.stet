@@ -17,11 +17,7 @@ pub fn lacking(needed: [Char], supply: [Char]) -> List<Char> {
   claim result.is_empty() == fits_in(needed, supply)
 
   var left = copy needed
-  for done, letter in supply {
-    invariant every c: Char {
-      left.count_of(c) == max(needed.count_of(c) - supply[..done].count_of(c), 0)
-    }
-
+  for letter in supply {
     if left.find(letter) is some(at) { _ = left.remove(at) }
   }
 
@@ -94,12 +90,6 @@ pub fn find(words: [Word], answer: [Char], max_words: Int, max_steps: Int) -> Li
     offers.push(Offer { word, letters })
   }
 
-  prove every chosen: List<Size> {
-    every letter: Char {
-      offered(offers, chosen, letter) == stock(words, chosen, letter)
-    }
-  }
-
   prove every chosen: List<Size> { picks(offers, chosen) <= chosen.size } by {
     few_indexes(chosen, words.size)
   }
@@ -119,7 +109,6 @@ fn search(earlier_offers: [Offer], needed: [Char], room: Int, edit steps_left: I
   claim if room >= earlier_offers.size { succeeds }
 
   if needed.is_empty() { return List<Size>() }
-  proof needs_an_offer(earlier_offers, needed, needed[0], room)
   if room <= 0 { return none }
 
   var offers = useful(earlier_offers, needed)
@@ -161,6 +150,7 @@ fn search(earlier_offers: [Offer], needed: [Char], room: Int, edit steps_left: I
   }
 }
 
+// Drops each offer that has no letter beyond those of `tried`.
 fn drop_lesser(edit offers: List<Offer>, tried: Offer) {
   claim offers == (old offers).filter(offer => not fits_in(offer.letters, tried.letters))
 
@@ -180,13 +170,6 @@ fn drop_too_small(edit offers: List<Offer>, needed: [Char], room: Int) {
     if is_cover(old offers, chosen, needed, room) { is_cover(offers, chosen, needed, room) }
   } by {
     picks_are_large_enough(old offers, chosen, needed, room)
-    survives(
-      old offers,
-      offer => offer.letters.size + from_others >= needed.size,
-      chosen,
-      needed,
-      room,
-    )
   }
 }
 

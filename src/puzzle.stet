@@ -129,6 +129,8 @@ pub fn make(request: Request) -> Puzzle {
   screened = screening.screen(request.spelling, lexicon, request.answer)
   var rng = random.new(request.seed), pool = screened.usable
   rng.shuffle(edit pool)
+
+  // Shuffling changes neither which words there are nor their letters.
   prove has_no_repeats(pool)
   prove every letter: Char { total_of(pool, letter) == total_of(usable, letter) }
   shares = share_out(pool, request.answer, request.max_words, request.max_steps) catch obstacle {
@@ -167,13 +169,11 @@ fn rows_for(shares: Shares, pairs: Pairs, edit rng: Rng) -> List<Row> {
     }
 
     invariant rows.size <= range_list(0, i).count(earlier => shares.gives(earlier))
-    invariant has_no_repeats(rows.map(row => row.word))
     invariant every row in rows { shares.words[..i].has(row.word) }
 
     proof one_more_giver(shares.gifts, i)
     circles = circle(word, shares.of(i), edit rng)
     if circles.has(true) {
-      prove shares.gives(i)
       rows.push(Row { word, scramble: scramble(word, pairs, edit rng), circles })
     }
   }
@@ -207,7 +207,6 @@ fn share_out(pool: [Word], answer: [Char], max_words: WordCount, max_steps: Int)
   missing = cover.lacking(answer, pool.flat_map(word => word))
   if not missing.is_empty() { fail Obstacle.lacks_letters(missing.sorted()) }
 
-  prove if max_words >= pool.size { cover.is_choice(pool, pool, answer, max_words) }
   found = cover.find(pool, answer, max_words, max_steps) catch _ { fail Obstacle.search_too_long }
   starters = found else fail Obstacle.needs_more_words
   var shares = Shares(pool, answer, starters)
@@ -227,7 +226,6 @@ fn circle(word: [Char], share: [Char], edit rng: Rng) -> List<Bool> {
 
   var circles = List.filled(word.size, false)
   for done, letter in share {
-    invariant circles.size == word.size and circles.has(true) == (done > 0)
     invariant every c: Char { times_circled(word, circles, c) == share[..done].count_of(c) }
 
     var free = List<Size>()

@@ -47,7 +47,6 @@ pub fn Shares.new(words: [Word], answer: [Char], starters: [Size]) -> Shares {
   var shares = Shares { words, gifts: [] }
   for done, letter in answer {
     invariant shares.words == words and shares.letters() == answer[..done]
-    invariant every gift in shares.gifts { starters.has(gift.giver) }
 
     proof one_has_spare(shares, starters, letter)
     giver = starters.first_where(word => shares.has_spare(word, letter)) else never
@@ -66,7 +65,7 @@ proof fn one_has_spare(shares: Shares, starters: [Size], letter: Char) {
   given_by_first(shares.gifts, letter, shares.words.size)
 }
 
-pub proof fn given_by_first(gifts: [Gift], letter: Char, count: Size) {
+proof fn given_by_first(gifts: [Gift], letter: Char, count: Size) {
   claim range_list(0, count).sum(giver => gifts.count_of(Gift { letter, giver }))
     == gifts.count(gift => gift.letter == letter and gift.giver < count)
 
@@ -122,8 +121,6 @@ pub fn Shares.spread(edit self, max_words: Int) {
 
     var has_moved = false
     for word in members {
-      invariant every gift in @gifts { members.has(gift.giver) }
-
       if @gain_letter(word) { has_moved = true }
     }
 
@@ -165,11 +162,6 @@ fn Shares.gain_letter(edit self, word: Size) -> Bool {
   trades = @trades_for(word) else return false
   var step: Size? = trades.size - 1
   while step is some(at) {
-    invariant @words == old @words and @letters() == (old self).letters()
-    invariant every gift in @gifts {
-      gift.giver == word or any was in old @gifts { was.giver == gift.giver }
-    }
-
     invariant if step is some(last) {
       last < trades.size
         and every i in 0..=last { @can_give(trades[i].taker, @gifts[trades[i].slot].letter) }
@@ -216,14 +208,13 @@ fn Shares.trades_for(self, word: Size) -> List<Trade>? {
   var reached = List<Char>()
   loop {
     invariant is_chained(trades, @gifts) and every trade in trades { @allows(trade, word) }
-    invariant every trade in trades { reached.has(@gifts[trade.slot].letter) }
     invariant next <= trades.size and (if repaid_by is some(earlier) { earlier < trades.size })
     invariant taker == word or any gift in @gifts { gift.giver == taker }
 
+    // A taker is offered every copy of a letter, unless an earlier taker was.
     known = reached.size
     spec before = trades.size
     for slot, gift in @gifts {
-      invariant known <= reached.size and before <= trades.size
       invariant is_chained(trades, @gifts) and every trade in trades { @allows(trade, word) }
       invariant every trade in trades { reached.has(@gifts[trade.slot].letter) }
       invariant every j in 0..before { reached[..known].has(@gifts[trades[j].slot].letter) }

@@ -56,24 +56,12 @@ proof fn one_more_word(offers: [Offer], at: Int, others: [Size]) {
     offered(offers, others + [offers[at].word], letter)
       >= offered(offers.without(at), others, letter) + offers[at].letters.count_of(letter)
   }
-
-  prove every letter: Char {
-    offered(offers.without(at), others, letter)
-      <= offered(offers.without(at), others + [offers[at].word], letter)
-  }
 }
 
 proof fn needs_an_offer(offers: [Offer], needed: [Char], letter: Char, room: Int) {
   require needed.has(letter)
   claim if has_cover(offers, needed, room) {
     room >= 1 and any offer in offers { offer.letters.has(letter) }
-  }
-
-  prove needed.count_of(letter) > 0
-  prove every chosen: List<Size> {
-    if picks(offers, chosen) <= 0 or not any offer in offers { offer.letters.has(letter) } {
-      offered(offers, chosen, letter) == 0
-    }
   }
 }
 
@@ -83,11 +71,6 @@ proof fn needs_all_letters(offers: [Offer], needed: [Char], room: Int) {
   }
 
   all_letters(offers)
-  prove every chosen: List<Size> {
-    every letter: Char {
-      offered(offers, chosen, letter) <= offers.sum(offer => offer.letters.count_of(letter))
-    }
-  }
 }
 
 proof fn no_longer_if_it_fits(letters: [Char], whole: [Char]) {
@@ -96,8 +79,6 @@ proof fn no_longer_if_it_fits(letters: [Char], whole: [Char]) {
 
   if letters.size > 0 {
     last = letters[letters.size - 1]
-    prove letters.count_of(last) > 0
-    prove whole.has(last)
     no_longer_if_it_fits(letters[..letters.size - 1], whole.without(whole.find(last) else 0))
   }
 }
@@ -126,6 +107,7 @@ proof fn largest_give_most(offers: [Offer], chosen: [Size], at: Int, count: Int)
   if count > 0 { largest_give_most(offers, chosen, at, count - 1) }
 }
 
+// An offer in a cover has at least the letters that the largest others would leave needed.
 proof fn picks_are_large_enough(offers: [Offer], chosen: [Size], needed: [Char], room: Int) {
   require is_largest_first(offers), room >= 1, is_cover(offers, chosen, needed, room)
 
@@ -140,22 +122,6 @@ proof fn picks_are_large_enough(offers: [Offer], chosen: [Size], needed: [Char],
   } by {
     largest_give_most(offers, chosen, at, offers.size)
   }
-}
-
-// Dropping offers that weren't chosen leaves a cover as it was.
-proof fn survives(
-  offers: [Offer],
-  keep: fn(Offer) -> Bool,
-  chosen: [Size],
-  needed: [Char],
-  room: Int,
-) {
-  require is_cover(offers, chosen, needed, room)
-  require every offer in offers {
-    if chosen.has(offer.word) { keep(offer) }
-  }
-
-  claim is_cover(offers.filter(keep), chosen, needed, room)
 }
 
 // If the rest can't finish what the offer at `at` starts, then no cover has that offer, or one that
@@ -180,10 +146,13 @@ proof fn dead_end(
   }
 
   rest = offers.without(at)
+
+  // If the cover had the offer that was tried, its other offers would have finished the job.
   prove not is_cover(rest, chosen, left, room - 1)
   prove not chosen.has(offers[at].word)
   prove is_cover(rest, chosen, needed, room)
-  prove is_distinct(rest)
+
+  // So would they if it had a lesser offer, since the tried one can stand in for that.
   prove every i in 0..rest.size {
     if chosen.has(rest[i].word) { not fits_in(rest[i].letters, offers[at].letters) }
   } by {
@@ -193,6 +162,7 @@ proof fn dead_end(
   }
 }
 
+// So the search loses no cover by dropping them all.
 proof fn after_dead_end(
   offers: [Offer],
   at: Int,
@@ -214,14 +184,6 @@ proof fn after_dead_end(
     if is_cover(offers, chosen, needed, room) { is_cover(kept, chosen, needed, room) }
   } by {
     dead_end(offers, at, chosen, needed, left, room)
-    tried = offers[at]
-    survives(
-      offers.without(at),
-      offer => not fits_in(offer.letters, tried.letters),
-      chosen,
-      needed,
-      room,
-    )
   }
 }
 
@@ -236,19 +198,6 @@ proof fn without_one(offers: [Offer], at: Int, chosen: [Size], fewer: [Size]) {
 
   prove every i, offer in offers {
     fewer.has(offer.word) == (i != at and chosen.has(offer.word))
-  }
-
-  count_differs_at(offers, at, offer => fewer.has(offer.word), offer => chosen.has(offer.word))
-  prove every letter: Char {
-    offered(offers, fewer, letter)
-      == offered(offers, chosen, letter) - offers[at].letters.count_of(letter)
-  } by {
-    sum_differs_at(
-      offers,
-      at,
-      offer => if fewer.has(offer.word) { offer.letters.count_of(letter) } else { 0 },
-      offer => if chosen.has(offer.word) { offer.letters.count_of(letter) } else { 0 },
-    )
   }
 }
 
@@ -271,12 +220,6 @@ proof fn no_dead_end(offers: [Offer], at: Int, needed: [Char], left: [Char], roo
   claim if room >= offers.size and has_cover(offers, needed, room) {
     has_cover(offers.without(at), left, room - 1)
   }
-
-  prove every chosen: List<Size> {
-    if room >= offers.size and is_cover(offers, chosen, needed, room) {
-      is_cover(offers.without(at), chosen, left, room - 1)
-    }
-  }
 }
 
 proof fn choose_all(offers: List<Offer>, needed: [Char], room: Int) {
@@ -287,12 +230,10 @@ proof fn choose_all(offers: List<Offer>, needed: [Char], room: Int) {
   all_letters(offers)
   chosen = offers.map(offer => offer.word)
   prove every offer in offers { chosen.has(offer.word) }
+
+  // Choosing every offer gives every letter that's on offer.
   prove every letter: Char {
     offered(offers, chosen, letter) == offers.sum(offer => offer.letters.count_of(letter))
-  }
-
-  prove if room >= offers.size and fits_in(needed, offers.flat_map(offer => offer.letters)) {
-    is_cover(offers, chosen, needed, room)
   }
 }
 
@@ -328,6 +269,7 @@ proof fn stock_of_choice(choice: [Word], words: List<Word>, letter: Char) {
   }
 }
 
+// The search chooses indexes, and its callers' claims are about choosing words.
 proof fn chosen_by_index(words: List<Word>, answer: [Char], max_words: Int) {
   claim if can_supply(words, answer, max_words) {
     any chosen: List<Size> { chosen.size <= max_words and covers(words, chosen, answer) }
@@ -343,7 +285,5 @@ proof fn chosen_by_index(words: List<Word>, answer: [Char], max_words: Int) {
     } by {
       stock_of_choice(choice, words, letter)
     }
-
-    prove covers(words, indexes_of(choice, words), answer)
   }
 }

@@ -32,21 +32,40 @@ that it can't use and why:
 
 ## How sure it is
 
-**Proved** of every puzzle that's made (`make` in src/puzzle.stet), given the words as they were
-read:
+The proofs are the claims on `make` in src/puzzle.stet. They start from the words and the answer as
+they were read, and stop at the finished puzzle, before it's drawn or printed.
+
+**Proved** of every puzzle that's made:
+- The circled letters are exactly the answer's, including repeats.
+- Each word is a spelling word, appears once, and has a circled letter.
 - No word in it has another anagram in either list.
 - Each scramble has exactly its word's letters, and isn't a word in either list.
-- Each word is a spelling word, appears once, and has a circled letter.
+- It has at most `--max-words` words.
 
-**Checked on every run,** before anything is saved: the circled letters are exactly the answer's,
-including repeats.
+**Proved** of every refusal. A spelling word is usable if it has only letters, more than one order
+of them, no anagram in either list, and a letter of the answer.
+- If it says that letters are lacking, they are. It names each one as often as all the usable words
+  together fall short.
+- If it says that so few words can't supply the answer, no choice of that many usable words can.
+- It only says that, or gives up, if the usable words do have all the letters and `--max-words`
+  leaves no room for some of them.
+
+**Proved** too: choosing, circling and scrambling the words can't crash, short of running out of
+memory or stack. None of these rules rests on a check at run time.
 
 **Only tested:**
-- Reading the lists and the answer, and drawing the puzzle: the worksheet's boxes are empty, and the
-  key is the same page filled in.
-- That it finds a puzzle whenever there is one, with as many words as possible. This is compared
-  with a search of all puzzles, on small lists.
+- Reading the options, the lists and the answer, which includes deciding what's a letter, and
+  wording what's printed.
+- Drawing. The tests read the saved pages back, and compare them with the printed puzzle and the
+  answer. The worksheet's boxes are empty, and the key is the same page filled in.
+- That nothing overlaps or runs off the page, with up to 200 words, words of 200 letters, and long
+  riddles and answers. Text is measured as bold Arial or Helvetica, and other fonts may be wider.
+- That a puzzle has as many words as possible, and shares the circles as evenly as possible. Both
+  are compared with a search of all puzzles, on small lists.
+- That learning letter pairs doesn't crash, and that sharing out the circles comes to an end.
 - That scrambles are sayable, break up the word, and avoid a short list of rude English fragments.
   Read a sheet before you hand it out.
+- That `--seed` chooses the sheet, and that `--max-steps` stops the search.
 - That a failed save never leaves a worksheet beside another puzzle's key.
-- Size: a dictionary of 500,000 words takes about a second.
+- Size: the scripts run 500,000 words, which take about a second, and hard searches among 13,000.
+  There, finding four words for "The quick brown fox jumps over the lazy dog" takes about 3 seconds.

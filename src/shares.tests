@@ -27,6 +27,10 @@ test "shares are even, among no more words than were asked for" {
   expect shares.map(share => share.size) == [2, 2, 2, 0]
 }
 
+test "evening out goes on for as many rounds as it takes" {
+  expect shared_out("abcdefgh hgfedcba", "abcdefgh").map(share => share.size) == [4, 4]
+}
+
 // The sum of the squares of the shares, which is least when they're most even.
 fn unevenness(givers: [Size]) -> Int { givers.sum(giver => givers.count(other => other == giver)) }
 

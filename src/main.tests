@@ -48,6 +48,17 @@ test "it says when it gave up, and finds the puzzle with more steps or words" wi
   })
 }
 
+test "a word with punctuation inside is left out whole, and no piece of it is used" with scenarios {
+  with_tool(() => {
+    word = each("couldn´t", "co–operate", "colo(u)r", "nap/kin")
+    write_file("words", "frog {word}")
+    result = run_with("-a 'No'")
+    expect result.exit_code == 1 and result.stdout == ""
+    expect result.stderr.lines()[0]
+      == "left out {words.capitals(word)}: it has a character that isn't a letter"
+  })
+}
+
 fn expect_refusal(result: CommandResult, message: Str) {
   expect result.exit_code == 2 and result.stdout == ""
   expect result.stderr.contains(message)

@@ -22,3 +22,17 @@ test "any text gives only words of letters" (list: Text) {
     expect not entry.letters.is_empty() and entry.letters.all(unicode.is_letter)
   }
 }
+
+// Every character of the scripts and punctuation below the Chinese letters, and the wide forms.
+fn many_chars() -> List<Char> {
+  codes = List.filled_by(0x3400, i => i) + List.filled_by(0x100, i => 0xff00 + i)
+  codes.filter_map(code => Char.of(u32(code)))
+}
+
+test "only a space, a comma or a semicolon ends a word" {
+  for c in many_chars() {
+    list = "nap{c}kin"
+    is_between = c.is_space() or unicode.nfkc("{c}") is "," | ";" | "、" | "،" | "؛"
+    expect texts(list) == if is_between { ["NAP", "KIN"] } else { [capitals(list)] }
+  }
+}

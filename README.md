@@ -24,9 +24,9 @@ that it can't use and why:
   gives up after `--max-steps` (50 million by default, or about 5 to 20 seconds) and says so. Raise
   either option. Without `--max-words`, it never gives up.
 - `--seed N` gives another sheet, and `--title TEXT` changes the heading.
-- The lists are UTF-8 text, with words separated by lines, spaces or commas. The sample dictionary
-  has only about 1,200 words. It knows only the anagrams that you list, so use a full one for a
-  class.
+- The lists are UTF-8 text, with words separated by lines, spaces, commas or semicolons. The sample
+  dictionary has only about 1,200 words. It knows only the anagrams that you list, so use a full one
+  for a class.
 - It exits with 1 if the words can't make a puzzle or it gave up, 2 for a bad option or list, and 3
   if it can't save or print.
 

@@ -64,7 +64,7 @@ fn make_rows(options: Options) -> List<Row> {
   request = Request {
     max_words: options.max_words else spelling.size,
     spelling,
-    dictionary: read_list(options.dictionary.path(), "--dictionary").map(entry => entry.letters),
+    dictionary: read_list(options.dictionary.path(), "--dictionary").flat_map(entry => entry.parts),
     answer: words.letters_of(options.answer),
     max_steps: options.max_steps,
     seed: options.seed,

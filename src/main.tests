@@ -59,6 +59,18 @@ test "a word with punctuation inside is left out whole, and no piece of it is us
   })
 }
 
+test "each part of a divided word, in either list, rules out its anagrams" with scenarios {
+  with_tool(() => {
+    write_file("words", "frog garden listen peril/danger")
+    write_file("dict", "silent/SM")
+    result = run_with("-a 'Nor'")
+    expect result.stderr.lines()[..2] == [
+      "left out GARDEN: its letters also spell DANGER",
+      "left out LISTEN: its letters also spell SILENT",
+    ]
+  })
+}
+
 fn expect_refusal(result: CommandResult, message: Str) {
   expect result.exit_code == 2 and result.stdout == ""
   expect result.stderr.contains(message)

@@ -34,12 +34,18 @@ pub data NoPuzzle { obstacle: Obstacle, left_out: List<LeftOut> }
 
 fn Request.listed(self) -> List<Word> {
   claim every entry in @spelling { result.has(entry.letters) }
-  claim every word in @dictionary { result.has(word) }
-  claim every word in result {
-    @dictionary.has(word) or any entry in @spelling { entry.letters == word }
+  claim every entry in @spelling {
+    every part in entry.parts { result.has(part) }
   }
 
-  @spelling.map(entry => entry.letters) + @dictionary
+  claim every word in @dictionary { result.has(word) }
+  claim every word in result {
+    @dictionary.has(word)
+      or any entry in @spelling { entry.letters == word or entry.parts.has(word) }
+  }
+
+  divided = @spelling.flat_map(entry => entry.parts.filter(part => part != entry.letters))
+  @spelling.map(entry => entry.letters) + divided + @dictionary
 }
 
 // How many of the word's circles are around this letter.

@@ -5,8 +5,11 @@ import unicode
 pub type Word = List<Char>
 
 pub data Entry {
-  text: Text,  // This is the word in capitals, with any apostrophes and hyphens.
+  text: Text,  // This is the word in capitals, with any punctuation that belongs to it.
   letters: Word,
+  // The words that it may stand for, which rule out their anagrams. THEIR/THERE has two, and so has
+  // a spell checker's DANGER/SM. Most entries have one, which is `letters`.
+  parts: List<Word>,
 }
 
 // Returns false for a word such as DON'T, which boxes of letters would misspell.
@@ -44,27 +47,51 @@ pub fn capitals(text: Str) -> Text {
   unicode.nfc(unicode.upper(spell(visible)))
 }
 
-pub fn letters_of(text: Str) -> Word { capitals(text).char_list().filter(unicode.is_letter) }
+pub fn letters_of(text: Str) -> Word { only_letters(capitals(text)) }
+
+fn only_letters(text: Str) -> Word { text.char_list().filter(unicode.is_letter) }
 
 fn is_joiner(c: Char) -> Bool { c is '\'' | '’' | '-' | '‐' | '‑' }
 
-// Digits and marks count, so that "2nd" stays whole and isn't read as the word ND.
+// Digits and marks count, so that "2nd" stays whole and isn't read as the word ND. So does U+FFFD,
+// which stands for a letter that an editor lost.
 fn is_in_word(c: Char) -> Bool {
-  unicode.is_letter(c) or is_joiner(c) or c.is_digit() or unicode.category(c).label.starts_with("M")
+  unicode.is_letter(c)
+    or is_joiner(c)
+    or c.is_digit()
+    or c == '\u{fffd}'
+    or unicode.category(c).label.starts_with("M")
 }
 
-// Returns the list's words in order, with any repeats. Lines, spaces, commas and other punctuation
-// all separate words.
+fn is_separator(c: Char) -> Bool {
+  c.is_space() or c is ',' | ';' | '，' | '；' | '、' | '､' | '،' | '؛'
+}
+
+// Returns the list's words in order, with any repeats.
 pub fn parse_list(list: Str) -> List<Entry> {
   var entries = List<Entry>()
   for line in list.lines() {
     in_capitals = capitals(line)
-    for piece in unicode.split_where(in_capitals, c => not is_in_word(c)) {
-      text = unicode.trim_where(piece, is_joiner)
-      letters = text.char_list().filter(unicode.is_letter)
-      if not letters.is_empty() { entries.push(Entry { text, letters }) }
+    for written in unicode.split_where(in_capitals, is_separator) {
+      if parse_word(written) is some(entry) { entries.push(entry) }
     }
   }
 
   entries
+}
+
+// Drops what's around a word, as in `1."CAT"`. Punctuation inside one stays, since there's no
+// telling whether it divides two words, as in THEIR/THERE, or two syllables, as in NAP/KIN.
+fn parse_word(written: Str) -> Entry? {
+  pieces = unicode
+    .split_where(written, c => not is_in_word(c))
+    .map(piece => unicode.trim_where(piece, is_joiner))
+    .filter(piece => piece.chars.any(unicode.is_letter))
+  if pieces.is_empty() { return none }
+
+  Entry {
+    text: if pieces.size == 1 { pieces[0] } else { written },
+    letters: only_letters(written),
+    parts: pieces.map(only_letters),
+  }
 }

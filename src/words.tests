@@ -1,6 +1,7 @@
 fn texts(list: Str) -> List<Text> { parse_list(list).map(entry => entry.text) }
 
-test "words are split at lines, spaces and punctuation" {
+test "words are split at lines, spaces and commas, and lose what's around them" {
+  expect texts(`1.cat 2)"dog" (fish). •bird* hen(2)`) == ["CAT", "DOG", "FISH", "BIRD", "HEN"]
   expect texts("cat\r\nDog, fish;bird\n\n1. 'owl'\n- hen")
     == ["CAT", "DOG", "FISH", "BIRD", "OWL", "HEN"]
   expect texts(" \n12 --").is_empty()
@@ -15,6 +16,10 @@ test "a word with other characters stays whole, and is known by its letters" {
   entries = parse_list("don't x-ray 2nd किताब plain")
   expect entries.map(entry => entry.has_only_letters()) == [false, false, false, false, true]
   expect entries[0].letters == letters_of("dont")
+}
+
+test "a word isn't cut short where a letter was lost" {
+  expect texts("caf\u{fffd}") == ["CAF\u{fffd}"]
 }
 
 test "any text gives only words of letters" (list: Text) {

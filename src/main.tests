@@ -71,6 +71,23 @@ test "each part of a divided word, in either list, rules out its anagrams" with 
   })
 }
 
+test "a word with an apostrophe is left out, and rules out its anagrams" with scenarios {
+  with_tool(() => {
+    write_file("words", "frog girls' 'tween shouldnʼt sit")
+    write_file("dict", "it´s")
+    result = run_with("-a 'Fʼr'")
+    expect result.stderr == """
+      left out GIRLS': it has a character that isn't a letter
+      left out 'TWEEN: it has a character that isn't a letter
+      left out SHOULDNʼT: it has a character that isn't a letter
+      left out SIT: its letters also spell ITS
+
+      """
+    expect result.stdout.words().last() == "(F)(R)OG"
+    expect read_file("out/worksheet.svg")?.count("<circle") == 4
+  })
+}
+
 fn expect_refusal(result: CommandResult, message: Str) {
   expect result.exit_code == 2 and result.stdout == ""
   expect result.stderr.contains(message)

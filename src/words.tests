@@ -41,3 +41,20 @@ test "only a space, a comma or a semicolon ends a word" {
     expect texts(list) == if is_between { ["NAP", "KIN"] } else { [capitals(list)] }
   }
 }
+
+// These are what keyboards, phones and word processors give for an apostrophe.
+const apostrophes: List<Char> = "'’‘´`ʼ′＇".char_list()
+
+test "any apostrophe, anywhere in a word, stays in it and isn't a letter" {
+  at = each(0..=5)
+  word = "GIRLS"[..at] + "{each(apostrophes)}" + "GIRLS"[at..]
+  letters = "GIRLS".char_list()
+  for list in [word, "1. {word}", "\"{word}\",", "({word}).", "-{word}", "‘{word}’"] {
+    expect parse_list(list) == [Entry { text: word, letters, parts: [letters] }]
+    expect letters_of(list) == letters
+  }
+}
+
+test "any two apostrophes around a word are quotes" {
+  expect texts("{each(apostrophes)}owl{each(apostrophes)}") == ["OWL"]
+}

@@ -28,7 +28,8 @@
   it. In either list such a word still counts by its letters, so IT'S rules out SIT.
 - A spelling word with other punctuation inside, such as NAP/KIN, is left out too. In either list
   each of its parts counts as a word, so DANGER/SM rules out GARDEN.
-- Numbering, bullets, brackets and other punctuation around a word are ignored.
+- Numbering, bullets, brackets, hyphens and other punctuation around a word are ignored, and so is a
+  pair of quotes. An apostrophe at just one end, as in GIRLS', belongs to the word.
 - A phrase such as "ice cream" is read as two words. A list with no words is refused.
 - A word whose letters have only one order, or that has none of the answer's letters, is left out.
 - Only the answer's letters get boxes. Its digits and punctuation are printed as they are.

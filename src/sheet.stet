@@ -148,7 +148,7 @@ fn riddle_panel(riddle: Str, answer: Str, version: Version) -> Drawing {
 // Letters get circled boxes. Anything else, such as punctuation, is printed as it is.
 fn answer_word(word: Str, version: Version) -> Drawing {
   side_by_side(word.char_list().map(c => {
-    if unicode.is_letter(c) { letter_box(c, true, version) } else { punctuation(c) }
+    if words.is_letter(c) { letter_box(c, true, version) } else { punctuation(c) }
   }))
 }
 

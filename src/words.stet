@@ -49,15 +49,21 @@ pub fn capitals(text: Str) -> Text {
 
 pub fn letters_of(text: Str) -> Word { only_letters(capitals(text)) }
 
-fn only_letters(text: Str) -> Word { text.char_list().filter(unicode.is_letter) }
+fn only_letters(text: Str) -> Word { text.char_list().filter(is_letter) }
 
-fn is_joiner(c: Char) -> Bool { c is '\'' | '’' | '-' | '‐' | '‑' }
+// Unicode calls one of the apostrophes a letter, but it doesn't get a box.
+pub fn is_letter(c: Char) -> Bool { unicode.is_letter(c) and not is_apostrophe(c) }
+
+fn is_apostrophe(c: Char) -> Bool { c is '\'' | '’' | '‘' | '´' | '`' | 'ʼ' | '′' | '＇' }
+
+fn is_hyphen(c: Char) -> Bool { c is '-' | '‐' | '‑' }
 
 // Digits and marks count, so that "2nd" stays whole and isn't read as the word ND. So does U+FFFD,
 // which stands for a letter that an editor lost.
 fn is_in_word(c: Char) -> Bool {
-  unicode.is_letter(c)
-    or is_joiner(c)
+  is_letter(c)
+    or is_apostrophe(c)
+    or is_hyphen(c)
     or c.is_digit()
     or c == '\u{fffd}'
     or unicode.category(c).label.starts_with("M")
@@ -85,8 +91,8 @@ pub fn parse_list(list: Str) -> List<Entry> {
 fn parse_word(written: Str) -> Entry? {
   pieces = unicode
     .split_where(written, c => not is_in_word(c))
-    .map(piece => unicode.trim_where(piece, is_joiner))
-    .filter(piece => piece.chars.any(unicode.is_letter))
+    .map(piece => unquoted(unicode.trim_where(piece, is_hyphen)))
+    .filter(piece => piece.chars.any(is_letter))
   if pieces.is_empty() { return none }
 
   Entry {
@@ -94,4 +100,12 @@ fn parse_word(written: Str) -> Entry? {
     letters: only_letters(written),
     parts: pieces.map(only_letters),
   }
+}
+
+// An apostrophe at each end is a pair of quotes. One at just one end belongs to the word, as in
+// GIRLS'.
+fn unquoted(word: Str) -> Text {
+  chars = word.char_list()
+  is_quoted = chars.size >= 2 and is_apostrophe(chars[0]) and is_apostrophe(chars[chars.size - 1])
+  if is_quoted { spell(chars[1..chars.size - 1]) } else { word }
 }

@@ -111,6 +111,14 @@ test "it refuses bad options and lists" with scenarios {
   })
 }
 
+test "a dictionary with a line of UTF-16 is refused" with scenarios {
+  with_tool(() => {
+    write_file("words", "garden")
+    write_file("dict", "melon\r\nd\0a\0n\0g\0e\0r\0\r\0\n\0")
+    expect_refusal(run_with("-a red"), "\"dict\": it isn't UTF-8 text")
+  })
+}
+
 test "it saves a worksheet and a key, and the same ones each time" with scenarios {
   with_tool(() => {
     expect run_with("-a 'For us!' -t 'Week 3'").exit_code == 0

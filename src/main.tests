@@ -119,6 +119,31 @@ test "a dictionary with a line of UTF-16 is refused" with scenarios {
   })
 }
 
+// Gives each character `width` bytes, as Latin-1, UTF-16 and UTF-32 do.
+fn encoded(text: Str, width: Size, is_big_endian: Bool) -> List<u8> {
+  text.char_list().flat_map(c => {
+    unit = List.filled_by(width, i => u8.wrap(Int(c) >> (8 * i)))
+    if is_big_endian { unit.reversed() } else { unit }
+  })
+}
+
+test "a list in any encoding is either refused or understood" with scenarios {
+  with_tool(() => {
+    (file, list) = each(("words", "garden danger\n"), ("dict", "danger\n"), ("dict", "danger é\n"))
+    width = each(1, 2, 4)
+    mark = if width > 1 { each("", "\u{feff}") } else { "" }
+    write_file("words", "garden")
+    write_file(file, encoded(mark + list, width, each(false, true)))
+
+    result = run_with("-a red")
+    if width == 1 and list.is_ascii() {
+      expect result.stderr.starts_with("left out GARDEN: its letters also spell DANGER\n")
+    } else {
+      expect_refusal(result, "\"{file}\": it isn't UTF-8 text")
+    }
+  })
+}
+
 test "it saves a worksheet and a key, and the same ones each time" with scenarios {
   with_tool(() => {
     expect run_with("-a 'For us!' -t 'Week 3'").exit_code == 0

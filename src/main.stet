@@ -45,8 +45,15 @@ table Trouble | exit_code: u8 {
 
 data Failure { trouble: Trouble, message: Text }
 
+// UTF-16 without a byte-order mark can pass for UTF-8 that has a zero byte beside each letter.
+fn read_utf8(path: Path) -> Text {
+  text = io.read_text(path)
+  if text.has('\0') { fail io.error(path, :not_utf8) }
+  text
+}
+
 fn read_list(path: Path, option: Str) -> List<Entry> {
-  text = io.read_text(path) catch e { fail Failure { trouble: :bad_input, message: "{e}" } }
+  text = read_utf8(path) catch e { fail Failure { trouble: :bad_input, message: "{e}" } }
   entries = words.parse_list(text)
   if entries.is_empty() {
     fail Failure { trouble: :bad_input, message: "the {option} file has no words" }

@@ -45,6 +45,12 @@ test "the worksheet shows the title, the riddle, its punctuation and the scrambl
     .contains(each(">Week 3<", ">Who is it for?<", ">!<", ">GROF<", ">NSU<"))
 }
 
+test "a picture in the answer is printed whole" {
+  picture = each("🇬🇧", "👍🏽", "🐻\u{200d}❄\u{fe0f}", "1\u{fe0f}\u{20e3}")
+  svg = Sheet { ..sample(), answer: "For us{picture}" }.svg(:key)
+  expect svg.contains(">{picture}<") and boxes_in(svg) == boxes_in(sample().svg(:key))
+}
+
 test "the worksheet is the same whatever the solution is" {
   other = Sheet {
     ..sample(),

@@ -32,7 +32,7 @@
   pair of quotes. An apostrophe at just one end, as in GIRLS', belongs to the word.
 - A phrase such as "ice cream" is read as two words. A list with no words is refused.
 - A word whose letters have only one order, or that has none of the answer's letters, is left out.
-- Only the answer's letters get boxes. Its digits and punctuation are printed as they are.
+- Only the answer's letters get boxes. Its digits, punctuation and emoji are printed as they are.
 - Circles are spread as evenly over the chosen words as their letters allow.
 - If the circles would spell the answer in reading order, the words are listed in reverse.
 - Letter pairs are learned from the dictionary alone. Runs of three vowels or consonants are avoided

@@ -132,8 +132,7 @@ fn in_columns(cells: [Drawing], count: Int) -> Drawing {
 fn riddle_panel(riddle: Str, answer: Str, version: Version) -> Drawing {
   padding = 16.0
   width = inner_width - 2.0 * padding
-  in_capitals = words.capitals(answer)
-  groups = unicode.words(in_capitals).map(word => answer_word(word, version))
+  groups = unicode.words(answer).map(word => answer_word(word, version))
   content = stack([paragraph(riddle, 17.0, width, "bold"), flow(groups, width, 20.0, 10.0)], 12.0)
   scale = content.scale_to_fit(width, 220.0)
 
@@ -147,13 +146,14 @@ fn riddle_panel(riddle: Str, answer: Str, version: Version) -> Drawing {
 
 // Letters get circled boxes. Anything else, such as punctuation, is printed as it is.
 fn answer_word(word: Str, version: Version) -> Drawing {
-  side_by_side(word.char_list().map(c => {
-    if words.is_letter(c) { letter_box(c, true, version) } else { punctuation(c) }
+  side_by_side(words.cells_of(word).map(cell => match cell {
+    :letter(letter) => letter_box(letter, true, version)
+    :sign(sign) => unboxed(sign)
   }))
 }
 
-fn punctuation(mark: Char) -> Drawing {
-  text = paragraph("{mark}", 22.0, box, "bold")
+fn unboxed(sign: Str) -> Drawing {
+  text = paragraph(sign, 22.0, box, "bold")
   var padded = Drawing { width: text.width + 7.0, height: box }
   padded.place_centered(text, 0.0)
   padded

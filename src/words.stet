@@ -47,12 +47,33 @@ pub fn capitals(text: Str) -> Text {
   unicode.nfc(unicode.upper(spell(visible)))
 }
 
-pub fn letters_of(text: Str) -> Word { only_letters(capitals(text)) }
+// One place in a written answer. A sign is anything but a letter, such as a digit or a whole emoji.
+pub type Cell = letter(Char) | sign(Text)
+
+pub fn cells_of(text: Str) -> List<Cell> {
+  var cells = List<Cell>()
+  for grapheme in unicode.graphemes(text) {
+    chars = capitals(grapheme).char_list()
+    if chars.any(is_letter) {
+      for c in chars {
+        cells.push(if is_letter(c) { :letter(c) } else { :sign("{c}") })
+      }
+    } else if not chars.is_empty() {
+      cells.push(:sign(grapheme))
+    }
+  }
+
+  cells
+}
+
+pub fn letters_of(text: Str) -> Word {
+  cells_of(text).filter_map(cell => if cell is :letter(letter) { letter } else { none })
+}
 
 fn only_letters(text: Str) -> Word { text.char_list().filter(is_letter) }
 
 // Unicode calls one of the apostrophes a letter, but it doesn't get a box.
-pub fn is_letter(c: Char) -> Bool { unicode.is_letter(c) and not is_apostrophe(c) }
+fn is_letter(c: Char) -> Bool { unicode.is_letter(c) and not is_apostrophe(c) }
 
 fn is_apostrophe(c: Char) -> Bool { c is '\'' | '’' | '‘' | '´' | '`' | 'ʼ' | '′' | '＇' }
 

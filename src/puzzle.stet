@@ -102,7 +102,7 @@ pub fn make(request: Request) -> Puzzle {
 
   claim if succeeds {
     every row in result.rows {
-      any entry in request.spelling { entry.letters == row.word }
+      any entry in request.spelling { entry.letters == row.word and entry.has_only_letters() }
     }
   }
 

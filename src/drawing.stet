@@ -79,6 +79,7 @@ fn char_width(c: Char) -> F64 {
     ' ' | 'i' | 'j' | 'l' | 'I' | '.' | ',' | '\'' | '’' => 0.3
     'm' | 'w' | 'M' | 'W' | '@' | '%' => 1.0
     'A'..='Z' | '&' => 0.78
+    '\u{fe0f}' => 0.7  // This widens the character before it into an emoji.
     '!'..='~' | '“' | '”' => 0.6
     else => min(F64(unicode.char_width(c)), 1.2)
   }

@@ -20,6 +20,10 @@ test "a paragraph wraps, and reports a word that's too wide" {
   expect paragraph("w".repeat(20), 10.0, 120.0).width == 200.0
 }
 
+test "a narrow character has an emoji's width when it's drawn as one" {
+  expect paragraph(each("1\u{fe0f}\u{20e3}", "❤\u{fe0f}"), 10.0, 120.0).width >= 12.5
+}
+
 test "text can't break the markup" {
   source = Html.join(paragraph("<b>\u{1}&", 10.0, 500.0).parts).xml()
   expect source.contains(">&lt;b&gt;\u{fffd}&amp;</text>")

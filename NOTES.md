@@ -1,10 +1,21 @@
 # Notes
 
 ## Open questions
+- **Are other scripts wanted?** Boxes always run from left to right, with no warning, so a pupil who
+  writes Hebrew or Arabic the usual way gets the wrong circled letters. A word with vowel signs, as
+  in Hindi, is left out. A long riddle without spaces, as in Chinese, isn't wrapped, and shrinks the
+  answer's boxes with it. The alternative is to lay these out properly, or to refuse them.
+- **Should a line be one entry?** Spaces separate words, so "ice cream" can put CREAM on a sheet,
+  and a heading such as "Week 3" can put WEEK there. One entry to a line would leave those out, but
+  also a list that's typed on one line.
+- **Is THEIR/THERE two spelling words?** It's left out with a message, since it looks like NAP/KIN,
+  whose halves aren't words. A comma makes it two.
+- **Which fragments are too rude for a scramble?** The list in src/scramble.stet is short, and a
+  teacher can't add to it. With the sample dictionary, AMBIGUOUS can become BUMOISUAG.
 - **May a search for very few words give up?** Finding the fewest words is a set cover, which can
-  take hours with thousands of spelling words. So under a tight `--max-words` it stops after
-  `--max-steps`, and says that it gave up, never that there's no puzzle. More steps always settle
-  it, so rule 5 still holds for a teacher who will wait.
+  take hours with thousands of spelling words, and is hard with hundreds if the answer is long. So
+  under a tight `--max-words` it stops after `--max-steps`, and says that it gave up, never that
+  there's no puzzle. More steps always settle it, so rule 5 still holds for a teacher who will wait.
 - **How many words should a sheet have?** The spec doesn't say. It has as many as can each give the
   answer a letter, since the point is spelling practice, unless the teacher asks for fewer.
 - **May the dictionary make up for a letter that no spelling word has?** It doesn't. The run fails
@@ -34,9 +45,11 @@
 - A word whose letters have only one order, or that has none of the answer's letters, is left out.
 - Only the answer's letters get boxes. Its digits, punctuation and emoji are printed as they are.
 - Circles are spread as evenly over the chosen words as their letters allow.
-- If the circles would spell the answer in reading order, the words are listed in reverse.
+- If the circles would spell the answer in reading order, the words are listed in reverse. They may
+  still spell it, as when the answer is the sheet's only word.
 - Letter pairs are learned from the dictionary alone. Runs of three vowels or consonants are avoided
   too, where the vowels are A, E, I, O, U and Y, with or without accents.
 - The same lists, options and seed always give the same sheet.
 - A sheet is always one US Letter page, and shrinks its boxes to fit.
-- A run replaces the worksheet and key in its folder. If there's no puzzle, it leaves them alone.
+- A run replaces the worksheet and key in its folder. If there's no puzzle, it leaves them alone. If
+  saving fails, the old key may be gone.

@@ -20,9 +20,10 @@ that it can't use and why:
     FAIGERF  (G)I(R)(A)FFE
 
 - Without `--max-words`, it uses as many words as can each give the answer a letter.
-- With thousands of spelling words and a long answer, a very low `--max-words` is a hard search. It
+- With hundreds of spelling words and a long answer, a very low `--max-words` is a hard search. It
   gives up after `--max-steps` (50 million by default, or about 5 to 20 seconds) and says so. Raise
   either option. Without `--max-words`, it never gives up.
+- It's made for alphabets that are written from left to right. See NOTES.md for other scripts.
 - `--seed N` gives another sheet, and `--title TEXT` changes the heading.
 - The lists are UTF-8 text, with words separated by lines, spaces, commas or semicolons. The sample
   dictionary has only about 1,200 words. It knows only the anagrams that you list, so use a full one
@@ -37,7 +38,7 @@ they were read, and stop at the finished puzzle, before it's drawn or printed.
 
 **Proved** of every puzzle that's made:
 - The circled letters are exactly the answer's, including repeats.
-- Each word is a spelling word, appears once, and has a circled letter.
+- Each word is a spelling word with only letters, appears once, and has a circled letter.
 - No word in it has another anagram in either list.
 - Each scramble has exactly its word's letters, and isn't a word in either list.
 - It has at most `--max-words` words.
@@ -54,8 +55,8 @@ of them, no anagram in either list, and a letter of the answer.
 memory or stack. None of these rules rests on a check at run time.
 
 **Only tested:**
-- Reading the options, the lists and the answer, which includes deciding what's a letter, and
-  wording what's printed.
+- Reading the options, the lists and the answer, which includes deciding what's a letter and where a
+  word ends, and wording what's printed.
 - Drawing. The tests read the saved pages back, and compare them with the printed puzzle and the
   answer. The worksheet's boxes are empty, and the key is the same page filled in.
 - That nothing overlaps or runs off the page, with up to 200 words, words of 200 letters, and long
@@ -65,7 +66,7 @@ memory or stack. None of these rules rests on a check at run time.
 - That learning letter pairs doesn't crash, and that sharing out the circles comes to an end.
 - That scrambles are sayable, break up the word, and avoid a short list of rude English fragments.
   Read a sheet before you hand it out.
-- That `--seed` chooses the sheet, and that `--max-steps` stops the search.
+- That `--seed` chooses the sheet, and that the search gives up at `--max-steps` and no sooner.
 - That a failed save never leaves a worksheet beside another puzzle's key.
-- Size: the scripts run 500,000 words, which take about a second, and hard searches among 13,000.
+- Size: the scripts run 500,000 words, which take a second or two, and hard searches among 13,000.
   There, finding four words for "The quick brown fox jumps over the lazy dog" takes about 3 seconds.

@@ -88,6 +88,58 @@ test "a word with an apostrophe is left out, and rules out its anagrams" with sc
   })
 }
 
+fn run_on(spelling: Str, answer: Str, dictionary: Str = "zebra\n") -> CommandResult {
+  write_file("words", spelling)
+  write_file("dict", dictionary)
+  run_with("-a '{answer}'")
+}
+
+fn phrase_note(phrase: Str) -> Text { "left out {phrase}: it is more than one word\n" }
+
+// What a run gives if it leaves some words out, and then lacks these letters.
+fn no_puzzle(notes: Str, letters: Str) -> CommandResult {
+  lacking = "scramble: the answer needs letters that the usable words can't supply: {letters}\n"
+  CommandResult { exit_code: 1, stderr: notes + lacking }
+}
+
+test "a phrase or a heading is left out whole, and no piece of it is used" with scenarios {
+  with_tool(() => {
+    notes = ["WEEK 3 SPELLING LIST", "ICE CREAM", "NEW YORK"].map(phrase_note).join("")
+    expect run_on("Week 3 spelling list\n1. ice cream\n2. New  York\n3. monkey\n", "Cry")
+      == no_puzzle(notes, "C, R")
+    expect run_on("Week 3\n1. go\n", "Ego") == no_puzzle(phrase_note("WEEK 3"), "E")
+    expect run_on("1. hot dog\n2. go *\n", "Go!")
+      == CommandResult { stdout: "OG  (G)(O)\n", stderr: phrase_note("HOT DOG") }
+  })
+}
+
+test "spaces separate the words of a list's only entry" with scenarios {
+  with_tool(() => {
+    expect run_on(each("\nup go\n\n", "1.\tup go,\n---\n2."), "Go!") == CommandResult {
+      stdout: "OG  (G)(O)\n",
+      stderr: "left out UP: it has none of the answer's letters\n",
+    }
+  })
+}
+
+test "a phrase rules out anagrams by each of its words, and by all its letters" with scenarios {
+  with_tool(() => {
+    garden_note = "left out GARDEN: its letters also spell DANGER\n"
+    phrase = each("danger zone", "no danger/peril", "dan/ger zone", "dan ger")
+    expect run_on("garden, {phrase}\n", "Red")
+      == no_puzzle(garden_note + phrase_note(phrase.upper_ascii()), "D, E, R")
+    expect run_on("alto\ta lot\n", "Lo")
+      == no_puzzle("left out ALTO: its letters also spell ALOT\n" + phrase_note("A LOT"), "L, O")
+  })
+}
+
+test "spaces separate the dictionary's words" with scenarios {
+  with_tool(() => {
+    expect run_on("alto\ngarden\n", "Log", dictionary: "a lot\ndanger zone\n")
+      == no_puzzle("left out GARDEN: its letters also spell DANGER\n", "G")
+  })
+}
+
 fn expect_refusal(result: CommandResult, message: Str) {
   expect result.exit_code == 2 and result.stdout == ""
   expect result.stderr.contains(message)

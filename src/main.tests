@@ -1,4 +1,6 @@
 // These tests run the real main on a simulated machine.
+import random { Rng }
+import unicode
 import server/scenarios { CommandResult, check_concurrent, read_file, run_command, write_file }
 import ./page_reader { read_page }
 
@@ -110,6 +112,58 @@ test "a phrase or a heading is left out whole, and no piece of it is used" with 
     expect run_on("Week 3\n1. go\n", "Ego") == no_puzzle(phrase_note("WEEK 3"), "E")
     expect run_on("1. hot dog\n2. go *\n", "Go!")
       == CommandResult { stdout: "OG  (G)(O)\n", stderr: phrase_note("HOT DOG") }
+  })
+}
+
+// Each has one O, and no anagram, so an answer of Os counts the words that can be used.
+const o_words: List<Text> = ["frog", "Pony", "COW", "go", "señor"]
+
+const entry_ends: List<Text> = [
+  "\n",
+  "\r\n",
+  "\r",
+  "\u{b}",
+  "\u{2028}",
+  ",",
+  ", ",
+  ";",
+  "、",
+  "\t",
+  "\n\n",
+  "\n12\n",
+]
+
+// Returns an entry as a teacher might type it, and its words and signs from the first word on.
+fn draw_entry(edit rng: Rng) -> (Text, List<Text>) {
+  var runs: List<Text> = [pick(o_words, edit rng)]
+  for _ in 0..rng.below(3) { runs.push(pick(o_words + ["3", "(٣)", "*", "--"], edit rng)) }
+
+  var typed = pick(["", " ", "1. ", "• ", "- 2) "], edit rng)
+  for run in runs {
+    typed.add(run + pick([" ", "  ", "\u{a0}", "\u{3000}"], edit rng))
+  }
+
+  (if rng.below(2) == 0 { typed } else { unicode.trim(typed) }, runs.map(run => unicode.upper(run)))
+}
+
+fn pick(choices: [Text], edit rng: Rng) -> Text { choices[rng.below(choices.size)] }
+
+test "the usable words are just those that are an entry on their own" (seed: u32) with scenarios {
+  var rng = random.new(seed), list = "", alone = Set<Text>(), phrases = Set<Text>()
+  for _ in 0..2 + rng.below(5) {
+    (typed, runs) = draw_entry(edit rng)
+    list.add(typed + pick(entry_ends, edit rng))
+    is_alone = runs[1..].all(run => run is "*" | "--")
+    _ = if is_alone { alone.add(runs[0]) } else { phrases.add(runs.join(" ")) }
+  }
+
+  with_tool(() => {
+    notes = phrases.keys().map(phrase_note).join("")
+    expect run_on(list, "O".repeat(alone.size + 1)) == no_puzzle(notes, "O")
+    if alone.is_empty() { return }
+
+    rows = run_on(list, "O".repeat(alone.size)).stdout.lines()
+    expect Set.of(rows.map(row => row.words().list()[1].replace("(O)", "O"))) == alone
   })
 }
 

@@ -5,9 +5,6 @@
   writes Hebrew or Arabic the usual way gets the wrong circled letters. A word with vowel signs, as
   in Hindi, is left out. A long riddle without spaces, as in Chinese, isn't wrapped, and shrinks the
   answer's boxes with it. The alternative is to lay these out properly, or to refuse them.
-- **Should a line be one entry?** Spaces separate words, so "ice cream" can put CREAM on a sheet,
-  and a heading such as "Week 3" can put WEEK there. One entry to a line would leave those out, but
-  also a list that's typed on one line.
 - **Is THEIR/THERE two spelling words?** It's left out with a message, since it looks like NAP/KIN,
   whose halves aren't words. A comma makes it two.
 - **Which fragments are too rude for a scramble?** The list in src/scramble.stet is short, and a
@@ -24,13 +21,16 @@
 ## Rules that must always hold
 1. The circled letters are exactly the letters of the riddle's answer, including repeats.
 2. Every word on the sheet is one of my spelling words, is there once, and has a circled letter.
-3. A word that has another anagram in either of my lists is never used.
+3. A word that has another anagram in either of my lists is never used, even where that anagram is
+   inside a phrase.
 4. A scramble has exactly its word's letters, and is never a word in either of my lists.
 5. If my words can make a puzzle, I get one. If they can't, I'm told why, and the reason is true. If
    my `--max-words` takes more than my `--max-steps` to settle, I'm told that.
 6. The worksheet's boxes are empty, and the key is that same sheet filled in.
 7. A sheet has no more words than my `--max-words`.
 8. Nothing on a page overlaps anything else, or runs off it.
+9. No piece of an entry of several words goes on a sheet, unless I also listed it on its own or it's
+   the file's only entry.
 
 ## Other rules
 - Case doesn't matter, and everything is shown in capitals. An accented letter is its own letter, so
@@ -41,7 +41,12 @@
   each of its parts counts as a word, so DANGER/SM rules out GARDEN.
 - Numbering, bullets, brackets, hyphens and other punctuation around a word are ignored, and so is a
   pair of quotes. An apostrophe at just one end, as in GIRLS', belongs to the word.
-- A phrase such as "ice cream" is read as two words. A list with no words is refused.
+- An entry's first word is its first run of non-spaces that has a letter. If a letter or a digit of
+  any script comes after that word and a space, the entry is more than one word, and that reason
+  comes before any other. So "go (2)" is left out, but "go *" is GO.
+- Such an entry is shown from its first word on, with single spaces. It rules out anagrams by each
+  of its words, and by all its letters together, so A LOT rules out ALTO.
+- A list with no words is refused.
 - A word whose letters have only one order, or that has none of the answer's letters, is left out.
 - Only the answer's letters get boxes. Its digits, punctuation and emoji are printed as they are.
 - Circles are spread as evenly over the chosen words as their letters allow.

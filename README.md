@@ -25,9 +25,13 @@ that it can't use and why:
   either option. Without `--max-words`, it never gives up.
 - It's made for alphabets that are written from left to right. See NOTES.md for other scripts.
 - `--seed N` gives another sheet, and `--title TEXT` changes the heading.
-- The lists are UTF-8 text, with words separated by lines, spaces, commas or semicolons. The sample
-  dictionary has only about 1,200 words. It knows only the anagrams that you list, so use a full one
-  for a class.
+- The lists are UTF-8 text. In the spelling list, an entry ends at the end of a line, or at a comma,
+  a semicolon or a tab. An entry of several words, such as `ice cream` or `Week 3`, is left out with
+  a message. So is `a) cat`, since only numbering without letters is ignored.
+- A heading of one word is read as a spelling word. And if just one entry has any letters, spaces
+  separate its words, so that a list can be typed on one line.
+- Spaces always separate the dictionary's words. The sample dictionary has only about 1,200 words.
+  It knows only the anagrams that you list, so use a full one for a class.
 - It exits with 1 if the words can't make a puzzle or it gave up, 2 for a bad option or list, and 3
   if it can't save or print.
 
@@ -38,13 +42,14 @@ they were read, and stop at the finished puzzle, before it's drawn or printed.
 
 **Proved** of every puzzle that's made:
 - The circled letters are exactly the answer's, including repeats.
-- Each word is a spelling word with only letters, appears once, and has a circled letter.
+- Each word is a whole entry of the spelling list, which was read as one word with only letters. It
+  appears once, and has a circled letter.
 - No word in it has another anagram in either list.
 - Each scramble has exactly its word's letters, and isn't a word in either list.
 - It has at most `--max-words` words.
 
-**Proved** of every refusal. A spelling word is usable if it has only letters, more than one order
-of them, no anagram in either list, and a letter of the answer.
+**Proved** of every refusal. A spelling word is usable if it isn't a phrase, and has only letters,
+more than one order of them, no anagram in either list, and a letter of the answer.
 - If it says that letters are lacking, they are. It names each one as often as all the usable words
   together fall short.
 - If it says that so few words can't supply the answer, no choice of that many usable words can.
@@ -55,8 +60,8 @@ of them, no anagram in either list, and a letter of the answer.
 memory or stack. None of these rules rests on a check at run time.
 
 **Only tested:**
-- Reading the options, the lists and the answer, which includes deciding what's a letter and where a
-  word ends, and wording what's printed.
+- Reading the options, the lists and the answer, which includes deciding what's a letter, where a
+  word or an entry ends, and which words a phrase has. So is wording what's printed.
 - Drawing. The tests read the saved pages back, and compare them with the printed puzzle and the
   answer. The worksheet's boxes are empty, and the key is the same page filled in.
 - That nothing overlaps or runs off the page, with up to 200 words, words of 200 letters, and long

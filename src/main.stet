@@ -52,9 +52,9 @@ fn read_utf8(path: Path) -> Text {
   text
 }
 
-fn read_list(path: Path, option: Str) -> List<Entry> {
+fn read_list(path: Path, option: Str, parse: fn(Str) -> List<Entry>) -> List<Entry> {
   text = read_utf8(path) catch e { fail Failure { trouble: :bad_input, message: "{e}" } }
-  entries = words.parse_list(text)
+  entries = parse(text)
   if entries.is_empty() {
     fail Failure { trouble: :bad_input, message: "the {option} file has no words" }
   }
@@ -67,11 +67,12 @@ fn print_left_out(left_out: [LeftOut]) {
 }
 
 fn make_rows(options: Options) -> List<Row> {
-  spelling = read_list(options.words.path(), "--words")
+  spelling = read_list(options.words.path(), "--words", words.parse_spelling_list)
+  dictionary = read_list(options.dictionary.path(), "--dictionary", words.parse_list)
   request = Request {
     max_words: options.max_words else spelling.size,
     spelling,
-    dictionary: read_list(options.dictionary.path(), "--dictionary").flat_map(entry => entry.parts),
+    dictionary: dictionary.flat_map(entry => entry.parts),
     answer: words.letters_of(options.answer),
     max_steps: options.max_steps,
     seed: options.seed,

@@ -102,7 +102,9 @@ pub fn make(request: Request) -> Puzzle {
 
   claim if succeeds {
     every row in result.rows {
-      any entry in request.spelling { entry.letters == row.word and entry.has_only_letters() }
+      any entry in request.spelling {
+        entry.letters == row.word and entry.has_only_letters() and not entry.is_phrase()
+      }
     }
   }
 

@@ -1,4 +1,4 @@
-import ./words { letters_of, parse_list, spell }
+import ./words { letters_of, parse_list, parse_spelling_list, spell }
 
 fn request_for(
   spelling: Str,
@@ -8,7 +8,7 @@ fn request_for(
   seed: Int = 1,
 ) -> Request {
   Request {
-    spelling: parse_list(spelling),
+    spelling: parse_spelling_list(spelling),
     dictionary: parse_list(dictionary).map(entry => entry.letters),
     answer: letters_of(answer),
     max_words,

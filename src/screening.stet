@@ -3,12 +3,13 @@ import ./lexicon { Lexicon, has_one_reading }
 import ./scramble { can_scramble }
 import ./words { Entry, Word, has_no_repeats, spell }
 
-pub type Reason = has_anagram(Word) | not_only_letters | one_order | nothing_to_give
+pub type Reason = phrase | has_anagram(Word) | not_only_letters | one_order | nothing_to_give
 
 pub data LeftOut { text: Text, reason: Reason }
 
 pub fn LeftOut.message(self) -> Text {
   why = match @reason {
+    :phrase => "it is more than one word"
     :has_anagram(other) => "its letters also spell {spell(other)}"
     :not_only_letters => "it has a character that isn't a letter"
     :one_order => "its letters have only one order"
@@ -20,9 +21,10 @@ pub fn LeftOut.message(self) -> Text {
 
 pub data Screened { usable: List<Word>, left_out: List<LeftOut> }
 
-// The word has only letters, in more than one order, with one reading and a letter to give.
+// It's one word of only letters, in more than one order, with one reading and a letter to give.
 pub spec fn is_usable(entry: Entry, listed: [Word], answer: [Char]) -> Bool {
-  entry.has_only_letters()
+  not entry.is_phrase()
+    and entry.has_only_letters()
     and (any a in entry.letters {
       any b in entry.letters { a != b }
     })
@@ -77,6 +79,7 @@ pub fn screen(spelling: [Entry], lexicon: Lexicon, answer: [Char]) -> Screened {
 fn objection(entry: Entry, lexicon: Lexicon, answer: [Char]) -> Reason? {
   claim (result is none) == is_usable(entry, lexicon.listed, answer)
 
+  if entry.is_phrase() { return :phrase }
   if not entry.has_only_letters() { return :not_only_letters }
   if not can_scramble(entry.letters) { return :one_order }
   if lexicon.anagram_of(entry.letters) is some(other) { return :has_anagram(other) }

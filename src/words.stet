@@ -5,15 +5,18 @@ import unicode
 pub type Word = List<Char>
 
 pub data Entry {
-  text: Text,  // This is the word in capitals, with any punctuation that belongs to it.
+  text: Text,  // This is the word or phrase in capitals, with any punctuation that belongs to it.
   letters: Word,
   // The words that it may stand for, which rule out their anagrams. THEIR/THERE has two, and so has
-  // a spell checker's DANGER/SM. Most entries have one, which is `letters`.
+  // ICE CREAM, or a spell checker's DANGER/SM. Most entries have one, which is `letters`.
   parts: List<Word>,
 }
 
 // Returns false for a word such as DON'T, which boxes of letters would misspell.
 pub fn Entry.has_only_letters(self) -> Bool { @text.char_count() == @letters.size }
+
+// Returns true for an entry of several words, such as ICE CREAM or WEEK 3.
+pub fn Entry.is_phrase(self) -> Bool { @text.has(' ') }
 
 pub spec fn has_no_repeats(list: [Word]) -> Bool {
   every i in 0..list.size {
@@ -75,6 +78,10 @@ fn only_letters(text: Str) -> Word { text.char_list().filter(is_letter) }
 // Unicode calls one of the apostrophes a letter, but it doesn't get a box.
 fn is_letter(c: Char) -> Bool { unicode.is_letter(c) and not is_apostrophe(c) }
 
+fn has_letter(text: Str) -> Bool { text.chars.any(is_letter) }
+
+fn has_digit(text: Str) -> Bool { text.chars.any(unicode.is_digit) }
+
 fn is_apostrophe(c: Char) -> Bool { c is '\'' | '’' | '‘' | '´' | '`' | 'ʼ' | '′' | '＇' }
 
 fn is_hyphen(c: Char) -> Bool { c is '-' | '‐' | '‑' }
@@ -90,9 +97,13 @@ fn is_in_word(c: Char) -> Bool {
     or unicode.category(c).label.starts_with("M")
 }
 
-fn is_separator(c: Char) -> Bool {
-  c.is_space() or c is ',' | ';' | '，' | '；' | '、' | '､' | '،' | '؛'
+fn ends_line(c: Char) -> Bool { c is '\n'..='\r' | '\u{85}' | '\u{2028}' | '\u{2029}' }
+
+fn ends_entry(c: Char) -> Bool {
+  ends_line(c) or c is '\t' | ',' | ';' | '，' | '；' | '、' | '､' | '،' | '؛'
 }
+
+fn is_separator(c: Char) -> Bool { c.is_space() or ends_entry(c) }
 
 // Returns the list's words in order, with any repeats.
 pub fn parse_list(list: Str) -> List<Entry> {
@@ -107,13 +118,43 @@ pub fn parse_list(list: Str) -> List<Entry> {
   entries
 }
 
+// Returns the spelling list's entries in order, with any repeats. A phrase is kept whole, unless
+// it's the only entry, which is taken for a list that's typed on one line.
+pub fn parse_spelling_list(list: Str) -> List<Entry> {
+  var entries = List<Entry>()
+  for line in list.lines() {
+    in_capitals = capitals(line)
+    for written in unicode.split_where(in_capitals, ends_entry) {
+      if parse_entry(written) is some(entry) { entries.push(entry) }
+    }
+  }
+
+  if entries.size == 1 { parse_list(list) } else { entries }
+}
+
+// Skips the numbering or bullet before the first word. Signs after it, as in `GO *`, don't make a
+// phrase.
+fn parse_entry(written: Str) -> Entry? {
+  runs = unicode.words(written)
+  first = try runs.find_where(has_letter)
+  is_phrase = runs[first + 1..].any(run => has_letter(run) or has_digit(run))
+  if not is_phrase { return parse_word(runs[first]) }
+
+  parts = runs.filter_map(parse_word).flat_map(word => [word.letters] + word.parts)
+  Entry {
+    text: runs[first..].join(" "),
+    letters: only_letters(written),
+    parts: Set.of(parts).keys(),
+  }
+}
+
 // Drops what's around a word, as in `1."CAT"`. Punctuation inside one stays, since there's no
 // telling whether it divides two words, as in THEIR/THERE, or two syllables, as in NAP/KIN.
 fn parse_word(written: Str) -> Entry? {
   pieces = unicode
     .split_where(written, c => not is_in_word(c))
     .map(piece => unquoted(unicode.trim_where(piece, is_hyphen)))
-    .filter(piece => piece.chars.any(is_letter))
+    .filter(piece => has_letter(piece))
   if pieces.is_empty() { return none }
 
   Entry {

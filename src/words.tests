@@ -42,6 +42,35 @@ test "only a space, a comma or a semicolon ends a word" {
   }
 }
 
+fn spelling_texts(list: Str) -> List<Text> { parse_spelling_list(list).map(entry => entry.text) }
+
+test "only a line's end, a tab, a comma or a semicolon ends an entry" {
+  for c in many_chars() {
+    is_end = "\n\r\u{b}\u{c}\u{85}\u{2028}\u{2029}\t,;、،؛".contains(unicode.nfkc("{c}"))
+    whole = if c.is_space() { "NAP KIN" } else { capitals("nap{c}kin") }
+    expect spelling_texts("nap{c}kin\ngo")
+      == if is_end { ["NAP", "KIN", "GO"] } else { [whole, "GO"] }
+  }
+}
+
+test "a phrase is shown from its first word on, and a sign after a word doesn't make one" {
+  expect spelling_texts("• 1. ice  cream *\n2.hot dog\na) cat\ngo (2)\n'a lot'\n3 up ✓ ʼ\n")
+    == ["ICE CREAM *", "2.HOT DOG", "A) CAT", "GO (2)", "'A LOT'", "UP"]
+}
+
+test "a list of one word to a line is read as a dictionary is" (lines: List<Text>) {
+  list = lines.map(line => unicode.words(line).join("")).join("\n")
+  expect parse_spelling_list(list) == parse_list(list)
+}
+
+test "a word rules out the same anagrams inside a phrase as outside one" (text: Text) {
+  list = "go\nthe {text}"
+  listed = parse_spelling_list(list).flat_map(entry => [entry.letters] + entry.parts)
+  for word in parse_list(list) {
+    expect listed.has(word.letters) and word.parts.all(part => listed.has(part))
+  }
+}
+
 // These are what keyboards, phones and word processors give for an apostrophe.
 const apostrophes: List<Char> = "'’‘´`ʼ′＇".char_list()
 

@@ -217,6 +217,24 @@ test "it refuses bad options and lists" with scenarios {
   })
 }
 
+test "an answer that's written from right to left is refused, and nothing is saved" with scenarios {
+  with_tool(() => {
+    expect_refusal(run_on("שלום\n", "לו"), "letters written right to left aren't supported")
+    expect saved() == (none, none)
+  })
+}
+
+test "the title, the riddle and the lists may have any script" with scenarios {
+  with_tool(() => {
+    write_file("words", "שלום\ngo\n")
+    write_file("dict", "سلام\n")
+    expect run_command("-w words -d dict -t 'חידה' -r 'ماذا؟' -a Go -o out") == CommandResult {
+      stdout: "OG  (G)(O)\n",
+      stderr: "left out שלום: it has none of the answer's letters\n",
+    }
+  })
+}
+
 test "a dictionary with a line of UTF-16 is refused" with scenarios {
   with_tool(() => {
     write_file("words", "garden")

@@ -224,6 +224,22 @@ test "an answer that's written from right to left is refused, and nothing is sav
   })
 }
 
+// Unicode's blocks for Hebrew, Arabic, Syriac, Thaana, N'Ko and Adlam. The stroke that stretches a
+// word, U+0640, is among them, but belongs to no one script.
+fn is_in_right_to_left_block(code: Int) -> Bool {
+  code is 0x590..=0x63f | 0x641..=0x7ff | 0x860..=0x8ff | 0xfb1d..=0xfdff | 0xfe70..=0xfeff
+    or code is 0x10ec0..=0x10eff | 0x1e900..=0x1e95f | 0x1ee00..=0x1eeff
+}
+
+test "of all characters, just the letters of those scripts make an answer be refused" {
+  for code in 0..0x20000 {
+    c = Char.of(u32(code)) else continue
+    is_refused = unicode.is_letter(c) and is_in_right_to_left_block(code)
+    answer = "g{c}o"
+    expect Answer.of(answer) == if is_refused { none } else { answer }
+  }
+}
+
 test "the title, the riddle and the lists may have any script" with scenarios {
   with_tool(() => {
     write_file("words", "שלום\ngo\n")

@@ -1,10 +1,9 @@
 # Notes
 
 ## Open questions
-- **Are other scripts wanted?** Boxes always run from left to right, with no warning, so a pupil who
-  writes Hebrew or Arabic the usual way gets the wrong circled letters. A word with vowel signs, as
-  in Hindi, is left out. A long riddle without spaces, as in Chinese, isn't wrapped, and shrinks the
-  answer's boxes with it. The alternative is to lay these out properly, or to refuse them.
+- **Are other scripts wanted?** A word with vowel signs, as in Hindi, is left out. A long riddle
+  without spaces, as in Chinese, isn't wrapped, and shrinks the answer's boxes with it. The
+  alternative is to lay these out properly, or to refuse them.
 - **Is THEIR/THERE two spelling words?** It's left out with a message, since it looks like NAP/KIN,
   whose halves aren't words. A comma makes it two.
 - **Which fragments are too rude for a scramble?** The list in src/scramble.stet is short, and a
@@ -49,6 +48,8 @@
 - A list with no words is refused.
 - A word whose letters have only one order, or that has none of the answer's letters, is left out.
 - Only the answer's letters get boxes. Its digits, punctuation and emoji are printed as they are.
+- Only the letters of a right-to-left script get an answer refused, and not its digits or
+  punctuation. Rarer scripts than the six in README.md, such as Mandaic, get left-to-right boxes.
 - Circles are spread as evenly over the chosen words as their letters allow.
 - If the circles would spell the answer in reading order, the words are listed in reverse. They may
   still spell it, as when the answer is the sheet's only word.

@@ -23,7 +23,8 @@ that it can't use and why:
 - With hundreds of spelling words and a long answer, a very low `--max-words` is a hard search. It
   gives up after `--max-steps` (50 million by default, or about 5 to 20 seconds) and says so. Raise
   either option. Without `--max-words`, it never gives up.
-- It's made for alphabets that are written from left to right. See NOTES.md for other scripts.
+- Boxes run from left to right, so it refuses an answer that has a letter of the Hebrew, Arabic,
+  Syriac, Thaana, N'Ko or Adlam script. The title, the riddle and the lists may have any script.
 - `--seed N` gives another sheet, and `--title TEXT` changes the heading.
 - The lists are UTF-8 text. In the spelling list, an entry ends at the end of a line, or at a comma,
   a semicolon or a tab. An entry of several words, such as `ice cream` or `Week 3`, is left out with

@@ -34,7 +34,12 @@ Options is cli.Cli {
 }
 
 type Riddle = Text where not it.is_blank(), "is blank"
-type Answer = Text where not words.letters_of(it).is_empty(), "has no letters"
+
+type Answer = Text
+  where not words.letters_of(it).is_empty(), "has no letters",
+    not words.letters_of(it).any(words.is_right_to_left),
+    "letters written right to left aren't supported"
+
 type StepCount = Int where it >= 0, "can't be negative"
 
 table Trouble | exit_code: u8 {

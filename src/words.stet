@@ -78,6 +78,10 @@ fn only_letters(text: Str) -> Word { text.char_list().filter(is_letter) }
 // Unicode calls one of the apostrophes a letter, but it doesn't get a box.
 fn is_letter(c: Char) -> Bool { unicode.is_letter(c) and not is_apostrophe(c) }
 
+pub fn is_right_to_left(letter: Char) -> Bool {
+  unicode.script(letter) is :hebrew | :arabic | :syriac | :thaana | :nko | :adlam
+}
+
 fn has_letter(text: Str) -> Bool { text.chars.any(is_letter) }
 
 fn has_digit(text: Str) -> Bool { text.chars.any(unicode.is_digit) }

@@ -73,6 +73,16 @@ test "each part of a divided word, in either list, rules out its anagrams" with 
   })
 }
 
+test "a dash that's typed as two hyphens doesn't hide an anagram" with scenarios {
+  with_tool(() => {
+    garden_note = "left out GARDEN: its letters also spell DANGER\n"
+    expect run_on("garden\n", "Red", dictionary: "danger--a peril\n")
+      == no_puzzle(garden_note, "D, E, R")
+    expect run_on("garden\ndanger--a peril\n", "Red")
+      == no_puzzle(garden_note + phrase_note("DANGER--A PERIL"), "D, E, R")
+  })
+}
+
 test "a word with an apostrophe is left out, and rules out its anagrams" with scenarios {
   with_tool(() => {
     write_file("words", "frog girls' 'tween shouldnʼt sit")

@@ -71,6 +71,48 @@ test "a word rules out the same anagrams inside a phrase as outside one" (text: 
   }
 }
 
+// A row of hyphens, of any of the three kinds.
+type Hyphens = List<HyphenKind> where 2 <= it.size <= 5
+
+table HyphenKind | text: Str {
+  ascii          | "-"
+  typeset        | "‐"
+  no_break       | "‑"
+}
+
+table Piece  | text: Str {
+  word       | "cat"
+  hyphenated | "x-ray"
+  number     | "2"
+  apostrophe | "'"
+  slash      | "/"
+  space      | " "
+  new_line   | "\n"
+  dash       | "—"
+}
+
+test "in either list, a row of hyphens is read as a dash is" (
+  pieces: List<Piece>,
+  hyphens: Hyphens,
+) {
+  list = "nap—" + pieces.map(piece => piece.text).join("")
+  typed = list.replace("—", hyphens.map(hyphen => hyphen.text).join(""))
+  expect readings(parse_list(typed)) == readings(parse_list(list))
+  expect readings(parse_spelling_list(typed)) == readings(parse_spelling_list(list))
+}
+
+// All that matters of each entry but its text, which keeps a dash as it was typed.
+fn readings(entries: [Entry]) -> List<(List<Text>, Bool, Bool)> {
+  entries.map(entry => {
+    spelled = ([entry.letters] + entry.parts).map(word => spell(word))
+    (spelled, entry.has_only_letters(), entry.is_phrase())
+  })
+}
+
+test "one hyphen joins a word" {
+  expect parse_list("x{each(HyphenKind.all).text}ray")[0].parts == [letters_of("xray")]
+}
+
 // These are what keyboards, phones and word processors give for an apostrophe.
 const apostrophes: List<Char> = "'’‘´`ʼ′＇".char_list()
 

@@ -38,6 +38,8 @@
   it. In either list such a word still counts by its letters, so IT'S rules out SIT.
 - A spelling word with other punctuation inside, such as NAP/KIN, is left out too. In either list
   each of its parts counts as a word, so DANGER/SM rules out GARDEN.
+- In either list, two or more hyphens in a row count as a dash, so DANGER--A rules out GARDEN too.
+  A message shows them as they were typed.
 - Numbering, bullets, brackets, hyphens and other punctuation around a word are ignored, and so is a
   pair of quotes. An apostrophe at just one end, as in GIRLS', belongs to the word.
 - An entry's first word is its first run of non-spaces that has a letter. If a letter or a digit of

@@ -155,8 +155,9 @@ fn parse_entry(written: Str) -> Entry? {
 // Drops what's around a word, as in `1."CAT"`. Punctuation inside one stays, since there's no
 // telling whether it divides two words, as in THEIR/THERE, or two syllables, as in NAP/KIN.
 fn parse_word(written: Str) -> Entry? {
+  dashed = with_dashes(written)
   pieces = unicode
-    .split_where(written, c => not is_in_word(c))
+    .split_where(dashed, c => not is_in_word(c))
     .map(piece => unquoted(unicode.trim_where(piece, is_hyphen)))
     .filter(piece => has_letter(piece))
   if pieces.is_empty() { return none }
@@ -166,6 +167,19 @@ fn parse_word(written: Str) -> Entry? {
     letters: only_letters(written),
     parts: pieces.map(only_letters),
   }
+}
+
+// One hyphen joins a word, but two or more in a row are a typed dash, as in DANGER--A PERIL.
+fn with_dashes(text: Str) -> Text {
+  if not text.chars.any(is_hyphen) { return text }
+
+  chars = text.char_list()
+  var dashed = ""
+  for run in chars.chunks_by(is_hyphen) {
+    dashed.add(if run.size >= 2 and is_hyphen(run[0]) { "—" } else { spell(run) })
+  }
+
+  dashed
 }
 
 // An apostrophe at each end is a pair of quotes. One at just one end belongs to the word, as in

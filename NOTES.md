@@ -1,22 +1,5 @@
 # Notes
 
-## Open questions
-- **Are other scripts wanted?** A word with vowel signs, as in Hindi, is left out. A long riddle
-  without spaces, as in Chinese, isn't wrapped, and shrinks the answer's boxes with it. The
-  alternative is to lay these out properly, or to refuse them.
-- **Is THEIR/THERE two spelling words?** It's left out with a message, since it looks like NAP/KIN,
-  whose halves aren't words. A comma makes it two.
-- **Which fragments are too rude for a scramble?** The list in src/scramble.stet is short, and a
-  teacher can't add to it. With the sample dictionary, AMBIGUOUS can become BUMOISUAG.
-- **May a search for very few words give up?** Finding the fewest words is a set cover, which can
-  take hours with thousands of spelling words, and is hard with hundreds if the answer is long. So
-  under a tight `--max-words` it stops after `--max-steps`, and says that it gave up, never that
-  there's no puzzle. More steps always settle it, so rule 5 still holds for a teacher who will wait.
-- **How many words should a sheet have?** The spec doesn't say. It has as many as can each give the
-  answer a letter, since the point is spelling practice, unless the teacher asks for fewer.
-- **May the dictionary make up for a letter that no spelling word has?** It doesn't. The run fails
-  and names the letters, since pupils haven't studied the dictionary's words.
-
 ## Rules that must always hold
 1. The circled letters are exactly the letters of the riddle's answer, including repeats.
 2. Every word on the sheet is one of my spelling words, is there once, and has a circled letter.
@@ -36,8 +19,8 @@
   É can't supply an E.
 - A spelling word with an apostrophe, a hyphen or a digit is left out, since boxes would misspell
   it. In either list such a word still counts by its letters, so IT'S rules out SIT.
-- A spelling word with other punctuation inside, such as NAP/KIN, is left out too. In either list
-  each of its parts counts as a word, so DANGER/SM rules out GARDEN.
+- A spelling word with other punctuation inside, such as NAP/KIN or THEIR/THERE, is left out too. In
+  either list each of its parts counts as a word, so DANGER/SM rules out GARDEN.
 - In either list, two or more hyphens in a row count as a dash, so DANGER--A rules out GARDEN too.
   A message shows them as they were typed.
 - Numbering, bullets, brackets, hyphens and other punctuation around a word are ignored, and so is a
@@ -49,9 +32,11 @@
   of its words, and by all its letters together, so A LOT rules out ALTO.
 - A list with no words is refused.
 - A word whose letters have only one order, or that has none of the answer's letters, is left out.
+- Only spelling words supply the answer's letters. If they lack one, the run fails and names it, and
+  the dictionary doesn't make up for it.
 - Only the answer's letters get boxes. Its digits, punctuation and emoji are printed as they are.
 - Only the letters of a right-to-left script get an answer refused, and not its digits or
-  punctuation. Rarer scripts than the six in README.md, such as Mandaic, get left-to-right boxes.
+  punctuation. A script that README.md doesn't name, such as Mandaic, gets left-to-right boxes.
 - Circles are spread as evenly over the chosen words as their letters allow.
 - If the circles would spell the answer in reading order, the words are listed in reverse. They may
   still spell it, as when the answer is the sheet's only word.

@@ -25,6 +25,10 @@ that it can't use and why:
   either option. Without `--max-words`, it never gives up.
 - Boxes run from left to right, so it refuses an answer that has a letter of the Hebrew, Arabic,
   Syriac, Thaana, N'Ko or Adlam script. The title, the riddle and the lists may have any script.
+- A word with vowel signs, as in Hindi, is left out. A long riddle without spaces, as in Chinese,
+  isn't wrapped, and shrinks the answer's boxes with it.
+- Keeping rude fragments out of scrambles is a best effort, from a short list that you can't add to.
+  Read a sheet before you hand it out.
 - `--seed N` gives another sheet, and `--title TEXT` changes the heading.
 - The lists are UTF-8 text. In the spelling list, an entry ends at the end of a line, or at a comma,
   a semicolon or a tab. An entry of several words, such as `ice cream` or `Week 3`, is left out with
@@ -71,7 +75,6 @@ memory or stack. None of these rules rests on a check at run time.
   are compared with a search of all puzzles, on small lists.
 - That learning letter pairs doesn't crash, and that sharing out the circles comes to an end.
 - That scrambles are sayable, break up the word, and avoid a short list of rude English fragments.
-  Read a sheet before you hand it out.
 - That `--seed` chooses the sheet, and that the search gives up at `--max-steps` and no sooner.
 - That a failed save never leaves a worksheet beside another puzzle's key.
 - Size: the scripts run 500,000 words, which take a second or two, and hard searches among 13,000.

@@ -36,3 +36,13 @@ for scramble, marked in rows:
 assert len(rows) == 21
 assert sorted(circled) == sorted("OUTSTANDINGINHISFIELD")
 END
+
+# As phrases of two words, or as one huge phrase, none of those words is used.
+paste -d ' ' - - < list > pairs
+paste -s -d ' ' list > phrase
+for phrases in pairs phrase; do
+  echo jigsaw | cat "$phrases" - > spelling
+  "$PROGRAM" -w spelling -d list -r 'What?' -a 'Jig' -o sheet > out 2> err
+  test "$(awk '{ print $2 }' out | tr -d '()')" = JIGSAW
+  test "$(grep -c 'it is more than one word$' err)" -eq "$(sort -u "$phrases" | wc -l)"
+done

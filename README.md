@@ -47,7 +47,7 @@ they were read, and stop at the finished puzzle, before it's drawn or printed.
 
 **Proved** of every puzzle that's made:
 - The circled letters are exactly the answer's, including repeats.
-- Each word is a whole entry of the spelling list, which was read as one word with only letters. It
+- Each word was read from the spelling list as a word of only letters, and not as a phrase. It
   appears once, and has a circled letter.
 - No word in it has another anagram in either list.
 - Each scramble has exactly its word's letters, and isn't a word in either list.
@@ -66,7 +66,8 @@ memory or stack. None of these rules rests on a check at run time.
 
 **Only tested:**
 - Reading the options, the lists and the answer, which includes deciding what's a letter, where a
-  word or an entry ends, and which words a phrase has. So is wording what's printed.
+  word or an entry ends, what's a phrase and which words it has, and wording what's printed.
+- That a right-to-left answer is refused.
 - Drawing. The tests read the saved pages back, and compare them with the printed puzzle and the
   answer. The worksheet's boxes are empty, and the key is the same page filled in.
 - That nothing overlaps or runs off the page, with up to 200 words, words of 200 letters, and long

@@ -11,6 +11,7 @@ import ./words { Entry }
 // Makes a word scramble whose circled letters supply a riddle's answer.
 data Options {
   words: cli.File,  // the spelling words
+  review: cli.File?,  // words that the class already knows, to fill in missing letters
   dictionary: cli.File,  // a larger list, for ruling out anagrams and learning letter pairs
   riddle: Riddle,  // the riddle's question
   answer: Answer,  // the riddle's answer
@@ -23,6 +24,7 @@ data Options {
 
 Options is cli.Cli {
   words as "-w --words FILE",
+  review as "--review FILE",
   dictionary as "-d --dictionary FILE",
   riddle as "-r --riddle TEXT",
   answer as "-a --answer TEXT",
@@ -73,10 +75,16 @@ fn print_left_out(left_out: [LeftOut]) {
 
 fn make_rows(options: Options) -> List<Row> {
   spelling = read_list(options.words.path(), "--words", words.parse_spelling_list)
+  review = match options.review {
+    some(file) => read_list(file.path(), "--review", words.parse_spelling_list)
+    none => List<Entry>()
+  }
+
   dictionary = read_list(options.dictionary.path(), "--dictionary", words.parse_list)
   request = Request {
     max_words: options.max_words else spelling.size,
     spelling,
+    review,
     dictionary: dictionary.flat_map(entry => entry.parts),
     answer: words.letters_of(options.answer),
     max_steps: options.max_steps,

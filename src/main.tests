@@ -204,6 +204,23 @@ test "spaces separate the dictionary's words" with scenarios {
   })
 }
 
+fn run_reviewing(spelling: Str, review: Str, answer: Str, options: Str = "") -> CommandResult {
+  write_file("words", spelling)
+  write_file("review", review)
+  write_file("dict", "zebra\n")
+  run_with("--review review -a '{answer}' {options}")
+}
+
+test "the review list rules out anagrams, even when none of its words is needed" with scenarios {
+  with_tool(() => {
+    entry = each("danger", "danger zone", "dan ger", "peril/danger", "danger--a peril")
+    expect run_reviewing("garden\ngo\n", "dog\n{entry}\nago\n", "Go!") == CommandResult {
+      stdout: "OG  (G)(O)\n",
+      stderr: "left out GARDEN: its letters also spell DANGER\n",
+    }
+  })
+}
+
 fn expect_refusal(result: CommandResult, message: Str) {
   expect result.exit_code == 2 and result.stdout == ""
   expect result.stderr.contains(message)
@@ -224,6 +241,15 @@ test "it refuses bad options and lists" with scenarios {
     expect_refusal(run_with("-a fun"), "the --dictionary file has no words")
     write_file("words", [0xff, 0xfe])
     expect_refusal(run_with("-a fun"), "UTF-8")
+  })
+}
+
+test "it refuses a review list that it can't read, or that has no words" with scenarios {
+  with_tool(() => {
+    expect_refusal(run_with("-a fun --review x"), "\"x\": no such file or folder")
+    expect_refusal(run_reviewing("go\n", "1.\n2.\n", "Go!"), "the --review file has no words")
+    expect_refusal(run_reviewing("go\n", "u\0p\0", "Go!"), "\"review\": it isn't UTF-8 text")
+    expect saved() == (none, none)
   })
 }
 

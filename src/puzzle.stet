@@ -12,6 +12,7 @@ pub type WordCount = Int where it >= 1, "must be at least 1"
 
 pub data Request {
   spelling: List<Entry>,
+  review: List<Entry>,
   dictionary: List<Word>,
   answer: Word,
   max_words: WordCount,
@@ -33,19 +34,23 @@ pub type Obstacle = lacks_letters(List<Char>) | needs_more_words | search_too_lo
 pub data NoPuzzle { obstacle: Obstacle, left_out: List<LeftOut> }
 
 fn Request.listed(self) -> List<Word> {
-  claim every entry in @spelling { result.has(entry.letters) }
-  claim every entry in @spelling {
+  claim every entry in @spelling + @review { result.has(entry.letters) }
+  claim every entry in @spelling + @review {
     every part in entry.parts { result.has(part) }
   }
 
   claim every word in @dictionary { result.has(word) }
   claim every word in result {
     @dictionary.has(word)
-      or any entry in @spelling { entry.letters == word or entry.parts.has(word) }
+      or any entry in @spelling + @review { entry.letters == word or entry.parts.has(word) }
   }
 
-  divided = @spelling.flat_map(entry => entry.parts.filter(part => part != entry.letters))
-  @spelling.map(entry => entry.letters) + divided + @dictionary
+  words_in(@spelling) + @dictionary + words_in(@review)
+}
+
+fn words_in(entries: [Entry]) -> List<Word> {
+  divided = entries.flat_map(entry => entry.parts.filter(part => part != entry.letters))
+  entries.map(entry => entry.letters) + divided
 }
 
 // How many of the word's circles are around this letter.

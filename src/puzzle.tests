@@ -6,9 +6,11 @@ fn request_for(
   answer: Str,
   max_words: WordCount = 99,
   seed: Int = 1,
+  review: Str = "",
 ) -> Request {
   Request {
     spelling: parse_spelling_list(spelling),
+    review: parse_spelling_list(review),
     dictionary: parse_list(dictionary).map(entry => entry.letters),
     answer: letters_of(answer),
     max_words,

@@ -34,6 +34,34 @@ pub spec fn covers(words: [Word], chosen: [Size], answer: [Char]) -> Bool {
   every letter: Char { answer.count_of(letter) <= stock(words, chosen, letter) }
 }
 
+// How many words a cover may have, and how many of those may be review words. The spelling words
+// come first in the list, and the review words begin at the index `first_review`.
+pub data Room { words: Int, review_words: Size, first_review: Size }
+
+fn Room.is_review(self, word: Size) -> Bool { word >= @first_review }
+
+// The room that's left once this word is chosen.
+fn Room.after(self, word: Size) -> Room {
+  require @words >= 1, @review_words >= Int(@is_review(word))
+
+  Room { ..self, words: @words - 1, review_words: @review_words - Int(@is_review(word)) }
+}
+
+pub spec fn reviews_in(chosen: [Size], first_review: Int) -> Int {
+  chosen.count(word => word >= first_review)
+}
+
+// The words at the indexes `chosen` fit in the room, and have all the answer's letters.
+pub spec fn solves(words: [Word], chosen: [Size], answer: [Char], room: Room) -> Bool {
+  chosen.size <= max(room.words, 0)
+    and reviews_in(chosen, room.first_review) <= room.review_words
+    and covers(words, chosen, answer)
+}
+
+pub spec fn is_solvable(words: [Word], answer: [Char], room: Room) -> Bool {
+  any chosen: List<Size> { solves(words, chosen, answer, room) }
+}
+
 // These are at most `max_words` different words from the list, with all the answer's letters.
 pub spec fn is_choice(choice: [Word], words: [Word], answer: [Char], max_words: Int) -> Bool {
   choice.size <= max_words
@@ -69,19 +97,18 @@ spec fn meets(offers: [Offer], chosen: [Size], needed: [Char]) -> Bool {
 // The search used up its steps before it knew whether there's a cover.
 pub data OutOfSteps {}
 
-// Returns the indexes of at most `max_words` words that supply the answer, or none if no such words
+// Returns the indexes of words that supply the answer and fit in the room, or none if no such words
 // exist. Between equally useful words, it prefers the earlier. Each dead end costs a step for each
-// word that was still in the running, and it fails if that comes to more than `max_steps`.
-pub fn find(words: [Word], answer: [Char], max_words: Int, max_steps: Int) -> List<Size>? {
-  claim if succeeds and result is some(chosen) {
-    chosen.size <= max(max_words, 0) and covers(words, chosen, answer)
+// word that was still in the running, and it fails if that comes to more than `steps_left`.
+pub fn find(words: [Word], answer: [Char], room: Room, edit steps_left: Int) -> List<Size>? {
+  claim if succeeds and result is some(chosen) { solves(words, chosen, answer, room) }
+  claim if succeeds and result is none { not is_solvable(words, answer, room) }
+  claim if room.words >= words.size and room.first_review + room.review_words >= words.size {
+    succeeds
   }
 
-  claim if succeeds and result is none { not can_supply(words, answer, max_words) }
-  claim if max_words >= words.size { succeeds }
   claim terminates
 
-  var steps_left = max_steps
   var offers = List<Offer>()
   for word, letters in words {
     invariant offers.size == word
@@ -94,24 +121,31 @@ pub fn find(words: [Word], answer: [Char], max_words: Int, max_steps: Int) -> Li
     few_indexes(chosen, words.size)
   }
 
-  proof chosen_by_index(words, answer, max_words)
-  search(offers, answer, max_words, edit steps_left)
+  search(offers, answer, room, edit steps_left)
 }
 
 // This is a set cover, so the search backtracks. It gives up on a branch only when that can't work.
-fn search(earlier_offers: [Offer], needed: [Char], room: Int, edit steps_left: Int) -> List<Size>? {
+fn search(
+  earlier_offers: [Offer],
+  needed: [Char],
+  room: Room,
+  edit steps_left: Int,
+) -> List<Size>? {
   proved require is_distinct(earlier_offers)
   claim if succeeds and result is some(chosen) {
-    chosen.size <= max(room, 0) and meets(earlier_offers, chosen, needed)
+    chosen.size <= max(room.words, 0)
+      and reviews_in(chosen, room.first_review) <= room.review_words
+      and meets(earlier_offers, chosen, needed)
   }
 
   claim if succeeds and result is none { not has_cover(earlier_offers, needed, room) }
-  claim if room >= earlier_offers.size { succeeds }
+  claim if is_ample(room, earlier_offers) { succeeds }
 
   if needed.is_empty() { return List<Size>() }
-  if room <= 0 { return none }
+  if room.words <= 0 { return none }
 
   var offers = useful(earlier_offers, needed)
+  drop_weak_reviews(edit offers, needed, room)
   offers.sort_by(offer => -offer.letters.size)
   prove has_same_covers(offers, earlier_offers, needed, room)
   drop_too_small(edit offers, needed, room)
@@ -127,14 +161,16 @@ fn search(earlier_offers: [Offer], needed: [Char], room: Int, edit steps_left: I
     invariant is_distinct(offers)
       and is_largest_first(offers)
       and offers.size <= earlier_offers.size
-    invariant if room >= earlier_offers.size { has_cover(offers, needed, room) }
+    invariant if is_ample(room, earlier_offers) {
+      is_ample(room, offers) and has_cover(offers, needed, room)
+    }
 
     proof needs_an_offer(offers, needed, scarcest, room)
     spec before = offers
     at = try offers.find_where(offer => offer.letters.has(scarcest))
     tried = offers.remove(at)
     left = lacking(needed, tried.letters)
-    if search(offers, left, room - 1, edit steps_left) is some(others) {
+    if search(offers, left, room.after(tried.word), edit steps_left) is some(others) {
       proof one_more_word(before, at, others)
       return others + [tried.word]
     }
@@ -144,33 +180,61 @@ fn search(earlier_offers: [Offer], needed: [Char], room: Int, edit steps_left: I
     steps_left -= offers.size + 1
 
     // If this word is in no cover, neither is one that offers only some of the same letters.
-    drop_lesser(edit offers, tried)
+    drop_lesser(edit offers, tried, room)
     proof after_dead_end(before, at, offers, needed, left, room)
     drop_too_small(edit offers, needed, room)
   }
 }
 
-// Drops each offer that has no letter beyond those of `tried`.
-fn drop_lesser(edit offers: List<Offer>, tried: Offer) {
-  claim offers == (old offers).filter(offer => not fits_in(offer.letters, tried.letters))
+// Drops each offer that has no letter beyond those of `tried`. But a spelling word may fit where a
+// review word didn't.
+fn drop_lesser(edit offers: List<Offer>, tried: Offer, room: Room) {
+  claim offers == (old offers).filter(offer => not is_lesser(offer, tried, room))
 
-  offers.retain(offer => not lacking(offer.letters, tried.letters).is_empty())
+  offers.retain(offer => {
+    (room.is_review(tried.word) and not room.is_review(offer.word))
+      or not lacking(offer.letters, tried.letters).is_empty()
+  })
 }
 
 // Drops each offer that would fall short even beside the largest ones, which come first.
-fn drop_too_small(edit offers: List<Offer>, needed: [Char], room: Int) {
-  require room >= 1
+fn drop_too_small(edit offers: List<Offer>, needed: [Char], room: Room) {
+  require room.words >= 1
   proved require is_distinct(offers) and is_largest_first(offers)
   claim is_distinct(offers) and is_largest_first(offers) and offers.size <= old offers.size
   claim has_same_covers(offers, old offers, needed, room)
 
-  from_others = offers.first_items(room - 1).sum(offer => i128(offer.letters.size))
+  from_others = offers.first_items(room.words - 1).sum(offer => i128(offer.letters.size))
   offers.retain(offer => offer.letters.size + from_others >= needed.size)
   prove every chosen: List<Size> {
     if is_cover(old offers, chosen, needed, room) { is_cover(offers, chosen, needed, room) }
   } by {
     picks_are_large_enough(old offers, chosen, needed, room)
   }
+}
+
+// The review words have to give what the spelling words can't. This drops each one that would fall
+// short of that, even beside those that give the most of it.
+fn drop_weak_reviews(edit offers: List<Offer>, needed: [Char], room: Room) {
+  proved require is_distinct(offers)
+  claim is_distinct(offers) and offers.size <= old offers.size
+  claim has_same_covers(offers, old offers, needed, room)
+
+  reviews = offers.filter(offer => room.is_review(offer.word))
+  if reviews.is_empty() { return }
+
+  spelling = offers.filter(offer => not room.is_review(offer.word))
+  if room.review_words == 0 {
+    offers = spelling
+    return
+  }
+
+  short = lacking(needed, spelling.flat_map(offer => offer.letters))
+  helpers = useful(reviews, short).sorted_by(offer => -offer.letters.size)
+  from_others = helpers.first_items(room.review_words - 1).sum(offer => i128(offer.letters.size))
+  offers.retain(offer => {
+    not room.is_review(offer.word) or lacking(short, offer.letters).size <= from_others
+  })
 }
 
 // Cuts each offer down to the part that's needed, and leaves it out if no part is.

@@ -2,8 +2,21 @@ import random
 import ./words { letters_of, spell }
 
 fn found(list: Str, answer: Str, max_words: Size, max_steps: Int = 1000) -> List<Size>? {
-  candidates = words.parse_list(list).map(entry => entry.letters)
-  (try find(candidates, letters_of(answer), max_words, max_steps)).sorted()
+  found_among(list, "", answer, max_words, 0, max_steps)
+}
+
+fn found_among(
+  spelling: Str,
+  review: Str,
+  answer: Str,
+  max_words: Size,
+  max_review: Size,
+  max_steps: Int = 1000,
+) -> List<Size>? {
+  candidates = words.parse_list("{spelling} {review}").map(entry => entry.letters)
+  room = Room { words: max_words, review_words: max_review, first_review: spelling.words().count() }
+  var steps_left = max_steps
+  (try find(candidates, letters_of(answer), room, edit steps_left)).sorted()
 }
 
 // For ABCDEF in two words, the search begins with the first of these, which is in no cover.
@@ -34,25 +47,43 @@ test "a word is used only once" {
   expect found("ab ac", "aa", 5) == [0, 1]
 }
 
+test "review words count toward both limits" {
+  expect found_among("ab cx dx", "cd", "abcd", 3, 0) == [0, 1, 2]
+  expect found_among("ab cx dx", "cd", "abcd", 2, 0) is none
+  expect found_among("ab cx dx", "cd", "abcd", 2, 1) == [0, 3]
+  expect found_among("ab cx dx", "cd", "abcd", 1, 1) is none
+}
+
+test "a spelling word is still tried after a review word with its letters has failed" {
+  expect found_among("ab cx dx ex fx", "abc cdef", "abcdef", 3, 1) == [0, 6]
+}
+
+test "it takes no steps to see that so few review words can't give what's missing" {
+  expect found_among("abc bcd", "abcx abcy bcdx bcdy", "abcdxy", 9, 1, max_steps: 0) is none
+}
+
 test "it finds a cover exactly when some set of words is one" (seed: u32) {
   var rng = random.new(seed)
   alphabet = letters_of("abcdef")
   candidates = List.filled_by(8, _ => List.filled_by(1 + rng.below(5), _ => alphabet[rng.below(6)]))
   answer = List.filled_by(1 + rng.below(10), _ => alphabet[rng.below(6)])
   max_words = rng.below(6)
+  (first_review, max_review) = (each(8, rng.below(8)), rng.below(4))
 
   var exists = false
   for bits in 0..256 {
     subset = List.filled_by(8, i => i).filter(i => ((bits >> i) & 1) == 1)
-    if subset.size <= max_words and has_all(subset.map(i => candidates[i]), answer) {
-      exists = true
-    }
+    fits = subset.size <= max_words and subset.count(i => i >= first_review) <= max_review
+    if fits and has_all(subset.map(i => candidates[i]), answer) { exists = true }
   }
 
-  cover = find(candidates, answer, max_words, Int.max_value())
+  var steps_left = Int.max_value()
+  room = Room { words: max_words, review_words: max_review, first_review }
+  cover = find(candidates, answer, room, edit steps_left)
   expect (cover is not none) == exists
   if cover is some(chosen) {
     expect Set.of(chosen).size == chosen.size and chosen.size <= max_words
+    expect chosen.count(i => i >= first_review) <= max_review
     expect has_all(chosen.map(i => candidates[i]), answer)
   }
 }

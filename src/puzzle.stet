@@ -1,6 +1,6 @@
 // Makes a whole puzzle: chooses its words, circles their letters and scrambles them.
 import random { Rng }
-import ./cover { can_supply }
+import ./cover { Room, can_supply }
 import ./lexicon { Lexicon, has_one_reading }
 import ./pairs { Pairs }
 import ./screening { LeftOut, usable_words }
@@ -220,7 +220,10 @@ fn share_out(pool: [Word], answer: [Char], max_words: WordCount, max_steps: Int)
   missing = cover.lacking(answer, pool.flat_map(word => word))
   if not missing.is_empty() { fail Obstacle.lacks_letters(missing.sorted()) }
 
-  found = cover.find(pool, answer, max_words, max_steps) catch _ { fail Obstacle.search_too_long }
+  var steps_left = max_steps
+  room = Room { words: max_words, review_words: 0, first_review: pool.size }
+  proof cover.chosen_by_index(pool, answer, max_words)
+  found = cover.find(pool, answer, room, edit steps_left) catch _ { fail Obstacle.search_too_long }
   starters = found else fail Obstacle.needs_more_words
   var shares = Shares(pool, answer, starters)
   shares.spread(max_words)

@@ -9,11 +9,25 @@ spec fn picked_size(offers: [Offer], chosen: [Size]) -> Int {
   offers.sum(offer => if chosen.has(offer.word) { offer.letters.size } else { 0 })
 }
 
-spec fn is_cover(offers: [Offer], chosen: [Size], needed: [Char], room: Int) -> Bool {
-  picks(offers, chosen) <= room and meets(offers, chosen, needed)
+spec fn is_cover(offers: [Offer], chosen: [Size], needed: [Char], room: Room) -> Bool {
+  picks(offers, chosen) <= room.words
+    and reviews_in(chosen, room.first_review) <= room.review_words
+    and meets(offers, chosen, needed)
 }
 
-spec fn has_cover(offers: [Offer], needed: [Char], room: Int) -> Bool {
+// There's room for every offer at once.
+spec fn is_ample(room: Room, offers: [Offer]) -> Bool {
+  offers.size <= room.words
+    and offers.count(offer => offer.word >= room.first_review) <= room.review_words
+}
+
+// Wherever `offer` would fit, `tried` would too, and would give as much.
+spec fn is_lesser(offer: Offer, tried: Offer, room: Room) -> Bool {
+  fits_in(offer.letters, tried.letters)
+    and (offer.word >= room.first_review or tried.word < room.first_review)
+}
+
+spec fn has_cover(offers: [Offer], needed: [Char], room: Room) -> Bool {
   any chosen: List<Size> { is_cover(offers, chosen, needed, room) }
 }
 
@@ -44,7 +58,7 @@ spec fn gives_as_much(cut: [Offer], whole: [Offer], needed: [Char]) -> Bool {
 }
 
 // Narrowing `more` to `fewer` made up no letters, and lost no cover.
-spec fn has_same_covers(fewer: [Offer], more: [Offer], needed: [Char], room: Int) -> Bool {
+spec fn has_same_covers(fewer: [Offer], more: [Offer], needed: [Char], room: Room) -> Bool {
   is_within(fewer, more) and every chosen: List<Size> {
     if is_cover(more, chosen, needed, room) { is_cover(fewer, chosen, needed, room) }
   }
@@ -58,14 +72,14 @@ proof fn one_more_word(offers: [Offer], at: Int, others: [Size]) {
   }
 }
 
-proof fn needs_an_offer(offers: [Offer], needed: [Char], letter: Char, room: Int) {
+proof fn needs_an_offer(offers: [Offer], needed: [Char], letter: Char, room: Room) {
   require needed.has(letter)
   claim if has_cover(offers, needed, room) {
-    room >= 1 and any offer in offers { offer.letters.has(letter) }
+    room.words >= 1 and any offer in offers { offer.letters.has(letter) }
   }
 }
 
-proof fn needs_all_letters(offers: [Offer], needed: [Char], room: Int) {
+proof fn needs_all_letters(offers: [Offer], needed: [Char], room: Room) {
   claim if has_cover(offers, needed, room) {
     fits_in(needed, offers.flat_map(offer => offer.letters))
   }
@@ -108,10 +122,10 @@ proof fn largest_give_most(offers: [Offer], chosen: [Size], at: Int, count: Int)
 }
 
 // An offer in a cover has at least the letters that the largest others would leave needed.
-proof fn picks_are_large_enough(offers: [Offer], chosen: [Size], needed: [Char], room: Int) {
-  require is_largest_first(offers), room >= 1, is_cover(offers, chosen, needed, room)
+proof fn picks_are_large_enough(offers: [Offer], chosen: [Size], needed: [Char], room: Room) {
+  require is_largest_first(offers), room.words >= 1, is_cover(offers, chosen, needed, room)
 
-  spec from_others = offers[..min(room - 1, offers.size)].sum(offer => offer.letters.size)
+  spec from_others = offers[..min(room.words - 1, offers.size)].sum(offer => offer.letters.size)
   claim every offer in offers {
     if chosen.has(offer.word) { offer.letters.size + from_others >= needed.size }
   }
@@ -132,33 +146,33 @@ proof fn dead_end(
   chosen: List<Size>,
   needed: [Char],
   left: [Char],
-  room: Int,
+  room: Room,
 ) {
   require is_distinct(offers), 0 <= at < offers.size, is_cover(offers, chosen, needed, room)
   require every letter: Char {
     left.count_of(letter) == max(needed.count_of(letter) - offers[at].letters.count_of(letter), 0)
   }
 
-  require not has_cover(offers.without(at), left, room - 1)
+  require not has_cover(offers.without(at), left, room.after(offers[at].word))
   claim is_cover(offers.without(at), chosen, needed, room)
   claim every offer in offers.without(at) {
-    if chosen.has(offer.word) { not fits_in(offer.letters, offers[at].letters) }
+    if chosen.has(offer.word) { not is_lesser(offer, offers[at], room) }
   }
 
   rest = offers.without(at)
 
   // If the cover had the offer that was tried, its other offers would have finished the job.
-  prove not is_cover(rest, chosen, left, room - 1)
+  prove not is_cover(rest, chosen, left, room.after(offers[at].word))
   prove not chosen.has(offers[at].word)
   prove is_cover(rest, chosen, needed, room)
 
   // So would they if it had a lesser offer, since the tried one can stand in for that.
   prove every i in 0..rest.size {
-    if chosen.has(rest[i].word) { not fits_in(rest[i].letters, offers[at].letters) }
+    if chosen.has(rest[i].word) { not is_lesser(rest[i], offers[at], room) }
   } by {
     fewer = chosen.filter(word => word != rest[i].word)
     without_one(rest, i, chosen, fewer)
-    prove not is_cover(rest, fewer, left, room - 1)
+    prove not is_cover(rest, fewer, left, room.after(offers[at].word))
   }
 }
 
@@ -169,15 +183,15 @@ proof fn after_dead_end(
   kept: [Offer],
   needed: [Char],
   left: [Char],
-  room: Int,
+  room: Room,
 ) {
   require is_distinct(offers), is_largest_first(offers), 0 <= at < offers.size
   require every letter: Char {
     left.count_of(letter) == max(needed.count_of(letter) - offers[at].letters.count_of(letter), 0)
   }
 
-  require not has_cover(offers.without(at), left, room - 1)
-  require kept == offers.without(at).filter(offer => not fits_in(offer.letters, offers[at].letters))
+  require not has_cover(offers.without(at), left, room.after(offers[at].word))
+  require kept == offers.without(at).filter(offer => not is_lesser(offer, offers[at], room))
   claim is_distinct(kept) and is_largest_first(kept) and has_same_covers(kept, offers, needed, room)
 
   prove every chosen: List<Size> {
@@ -211,19 +225,19 @@ proof fn all_letters(offers: [Offer]) {
 }
 
 // With room for every offer, whichever is tried first leads to a cover.
-proof fn no_dead_end(offers: [Offer], at: Int, needed: [Char], left: [Char], room: Int) {
+proof fn no_dead_end(offers: [Offer], at: Int, needed: [Char], left: [Char], room: Room) {
   require 0 <= at < offers.size
   require every letter: Char {
     left.count_of(letter) == max(needed.count_of(letter) - offers[at].letters.count_of(letter), 0)
   }
 
-  claim if room >= offers.size and has_cover(offers, needed, room) {
-    has_cover(offers.without(at), left, room - 1)
+  claim if is_ample(room, offers) and has_cover(offers, needed, room) {
+    has_cover(offers.without(at), left, room.after(offers[at].word))
   }
 }
 
-proof fn choose_all(offers: List<Offer>, needed: [Char], room: Int) {
-  claim if room >= offers.size and fits_in(needed, offers.flat_map(offer => offer.letters)) {
+proof fn choose_all(offers: List<Offer>, needed: [Char], room: Room) {
+  claim if is_ample(room, offers) and fits_in(needed, offers.flat_map(offer => offer.letters)) {
     has_cover(offers, needed, room)
   }
 
@@ -270,7 +284,7 @@ proof fn stock_of_choice(choice: [Word], words: List<Word>, letter: Char) {
 }
 
 // The search chooses indexes, and its callers' claims are about choosing words.
-proof fn chosen_by_index(words: List<Word>, answer: [Char], max_words: Int) {
+pub proof fn chosen_by_index(words: List<Word>, answer: [Char], max_words: Int) {
   claim if can_supply(words, answer, max_words) {
     any chosen: List<Size> { chosen.size <= max_words and covers(words, chosen, answer) }
   }

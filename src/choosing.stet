@@ -20,6 +20,7 @@ pub fn choose(
   answer: [Char],
   max_words: Size,
   max_steps: Int,
+  seed: Int,
 ) -> Choice? {
   require first_review <= words.size
 
@@ -49,6 +50,13 @@ pub fn choose(
       some(better) => chosen = better
       none => least_review = room.review_words + 1
     }
+  }
+
+  // Those searches favor long words. This one lets the seed choose between equally few.
+  if review_count(chosen, first_review) == least_review {
+    room.review_words = least_review
+    drawn = find(words, answer, room, edit steps_left, :at_random(seed)) catch _ { none }
+    if drawn is some(other) { chosen = other }
   }
 
   Choice { chosen, least_review }

@@ -8,10 +8,11 @@ fn reviewed(
   answer: Str,
   max_words: Size = 99,
   max_steps: Int = 1000,
+  seed: Int = 1,
 ) -> (Text, Int)? {
   pool = parse_list("{spelling} {review}").map(entry => entry.letters)
   first_review = spelling.words().count()
-  choice = try choose(pool, first_review, letters_of(answer), max_words, max_steps)
+  choice = try choose(pool, first_review, letters_of(answer), max_words, max_steps, seed)
   chosen = choice.chosen.filter(word => word >= first_review).sorted()
   (chosen.map(word => spell(pool[word])).join(" "), choice.least_review)
 }
@@ -23,10 +24,36 @@ test "no review word is chosen if the spelling words are enough" {
   expect reviewed("ax bx cx", "abc", "abc", max_steps: 0) == ("", 0)
 }
 
+// Returns each choice of review words that some seed gives.
+fn outcomes(
+  spelling: Str,
+  review: Str,
+  answer: Str,
+  max_words: Size,
+  max_steps: Int = 1000,
+) -> List<(Text, Int)> {
+  choices =
+    List.filled_by(60, seed => reviewed(spelling, review, answer, max_words, max_steps, seed))
+  Set.of(choices.filter_map(choice => choice)).keys().sorted()
+}
+
+test "the seed chooses between equally few review words, however little they give" {
+  max_words = each(3, 99)
+  expect outcomes("go", "us pa up soup", "goup", max_words) == [("SOUP", 1), ("UP", 1)]
+  expect outcomes("go", "ab cd abc dx", "abcdg", max_words)
+    == [("AB CD", 2), ("ABC DX", 2), ("CD ABC", 2)]
+}
+
 test "review words stand in when there's no room for the spelling words" {
-  expect reviewed("ax bx cx dx", "ab cd", "abcd", max_words: 3) == ("AB", 1)
-  expect reviewed("ax bx cx dx", "ab cd", "abcd", max_words: 2) == ("AB CD", 2)
+  expect outcomes("ax bx cx dx", "ab cd", "abcd", 3) == [("AB", 1), ("CD", 1)]
+  expect outcomes("ax bx cx dx", "ab cd", "abcd", 2) == [("AB CD", 2)]
   expect reviewed("ax bx cx dx", "ab cd", "abcd", max_words: 1) is none
+}
+
+test "the fewest stay settled if the steps run out while the seed chooses" {
+  // ABD and AEF are dead ends.
+  expect outcomes("go", "abd cdf def bce aef abcg", "abcdefg", 99, max_steps: 0)
+    == [("DEF ABCG", 2)]
 }
 
 test "it keeps the best choice that it has when the steps run out" {
@@ -63,7 +90,7 @@ test "it needs as few review words as a search of all sets of words does" (seed:
   }
 
   max_steps = each(Int.max_value(), rng.below(12))
-  found = choose(pool, first_review, answer, max_words, max_steps) catch _ {
+  found = choose(pool, first_review, answer, max_words, max_steps, seed) catch _ {
     expect max_steps < 12 and max_words < 9
     return
   }

@@ -1,4 +1,5 @@
 // Finds a few words that have all of the answer's letters between them.
+import random
 import ./words { Word, has_no_repeats, total_of }
 
 part proofs/cover
@@ -94,13 +95,23 @@ spec fn meets(offers: [Offer], chosen: [Size], needed: [Char]) -> Bool {
   every letter: Char { needed.count_of(letter) <= offered(offers, chosen, letter) }
 }
 
+// Which word is tried first. The most useful one finds a cover soonest, but a random one gives
+// every cover a chance.
+pub type Preference = most_useful | at_random(seed: Int)
+
 // The search used up its steps before it knew whether there's a cover.
 pub data OutOfSteps {}
 
 // Returns the indexes of words that supply the answer and fit in the room, or none if no such words
 // exist. Between equally useful words, it prefers the earlier. Each dead end costs a step for each
 // word that was still in the running, and it fails if that comes to more than `steps_left`.
-pub fn find(words: [Word], answer: [Char], room: Room, edit steps_left: Int) -> List<Size>? {
+pub fn find(
+  words: [Word],
+  answer: [Char],
+  room: Room,
+  edit steps_left: Int,
+  preference: Preference = :most_useful,
+) -> List<Size>? {
   claim if succeeds and result is some(chosen) { solves(words, chosen, answer, room) }
   claim if succeeds and result is none { not is_solvable(words, answer, room) }
   claim if room.words >= words.size and room.first_review + room.review_words >= words.size {
@@ -121,7 +132,7 @@ pub fn find(words: [Word], answer: [Char], room: Room, edit steps_left: Int) -> 
     few_indexes(chosen, words.size)
   }
 
-  search(offers, answer, room, edit steps_left)
+  search(offers, answer, room, edit steps_left, preference)
 }
 
 // This is a set cover, so the search backtracks. It gives up on a branch only when that can't work.
@@ -130,6 +141,7 @@ fn search(
   needed: [Char],
   room: Room,
   edit steps_left: Int,
+  preference: Preference,
 ) -> List<Size>? {
   proved require is_distinct(earlier_offers)
   claim if succeeds and result is some(chosen) {
@@ -167,10 +179,10 @@ fn search(
 
     proof needs_an_offer(offers, needed, scarcest, room)
     spec before = offers
-    at = try offers.find_where(offer => offer.letters.has(scarcest))
+    at = try next_to_try(offers, scarcest, preference)
     tried = offers.remove(at)
     left = lacking(needed, tried.letters)
-    if search(offers, left, room.after(tried.word), edit steps_left) is some(others) {
+    if search(offers, left, room.after(tried.word), edit steps_left, preference) is some(others) {
       proof one_more_word(before, at, others)
       return others + [tried.word]
     }
@@ -183,6 +195,21 @@ fn search(
     drop_lesser(edit offers, tried, room)
     proof after_dead_end(before, at, offers, needed, left, room)
     drop_too_small(edit offers, needed, room)
+  }
+}
+
+// Returns the position of an offer that has this letter. The largest offers come first.
+fn next_to_try(offers: [Offer], letter: Char, preference: Preference) -> Size? {
+  claim if result is some(at) { at < offers.size }
+  claim (result is none) == every offer in offers { not offer.letters.has(letter) }
+
+  match preference {
+    :most_useful => offers.find_where(offer => offer.letters.has(letter))
+    :at_random(seed) => {
+      // Each choice on the way to a cover has fewer offers, so each gets a draw of its own.
+      var rng = random.new(seed ^ offers.size)
+      rng.choice(List.filled_by(offers.size, at => at).filter(at => offers[at].letters.has(letter)))
+    }
   }
 }
 

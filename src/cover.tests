@@ -79,7 +79,7 @@ test "it finds a cover exactly when some set of words is one" (seed: u32) {
 
   var steps_left = Int.max_value()
   room = Room { words: max_words, review_words: max_review, first_review }
-  cover = find(candidates, answer, room, edit steps_left)
+  cover = find(candidates, answer, room, edit steps_left, each(:most_useful, :at_random(seed)))
   expect (cover is not none) == exists
   if cover is some(chosen) {
     expect Set.of(chosen).size == chosen.size and chosen.size <= max_words

@@ -226,7 +226,7 @@ fn share_out(pool: [Word], answer: [Char], max_words: WordCount, max_steps: Int)
   found = cover.find(pool, answer, room, edit steps_left) catch _ { fail Obstacle.search_too_long }
   starters = found else fail Obstacle.needs_more_words
   var shares = Shares(pool, answer, starters)
-  shares.spread(max_words)
+  shares.spread(max_words, pool.size)
   shares
 }
 

@@ -99,15 +99,17 @@ fn Shares.contributors(self) -> List<Size> {
 }
 
 // Brings in more words, earliest first, until there are `max_words` or no more can have a letter.
-// Then it evens out their shares as far as their letters allow.
-pub fn Shares.spread(edit self, max_words: Int) {
+// It brings in none from the index `first_review` on. Then it evens out their shares as far as
+// their letters allow.
+pub fn Shares.spread(edit self, max_words: Int, first_review: Size) {
+  require first_review <= @words.size
   claim @words == old @words and @letters() == (old self).letters()
   claim @word_count() <= max((old self).word_count(), max_words)
   claim never panics
 
   var members = @contributors()
   spec most = max(@word_count(), max_words)
-  for word in 0..@words.size {
+  for word in 0..first_review {
     invariant members.size <= most and every gift in @gifts { members.has(gift.giver) }
 
     if members.size >= min(max_words, @gifts.size) { break }

@@ -1,11 +1,11 @@
 import random
 import ./words { letters_of, spell }
 
-fn shared_out(list: Str, answer: Str, max_words: Size = 99) -> List<Text> {
-  candidates = words.parse_list(list).map(entry => entry.letters)
+fn shared_out(list: Str, answer: Str, max_words: Size = 99, review: Str = "") -> List<Text> {
+  candidates = words.parse_list("{list} {review}").map(entry => entry.letters)
   letters = letters_of(answer)
   var shares = Shares(candidates, letters, List.filled_by(candidates.size, word => word))
-  shares.spread(max_words)
+  shares.spread(max_words, list.words().count())
   List.filled_by(candidates.size, word => spell(shares.of(word).sorted()))
 }
 
@@ -25,6 +25,10 @@ test "a word that has nothing to give is left out" {
 test "shares are even, among no more words than were asked for" {
   shares = shared_out("abcdef fedcba cdefab badcfe", "abcdef", max_words: 3)
   expect shares.map(share => share.size) == [2, 2, 2, 0]
+}
+
+test "a review word that's needed gets an even share, and no other is brought in" {
+  expect shared_out("abc", "abcd", review: "cd abcd") == ["AB", "CD", ""]
 }
 
 test "evening out goes on for as many rounds as it takes" {
@@ -58,7 +62,7 @@ test "no other way to share among the same words is more even" (seed: u32) {
   answer = letters.first_items(1 + rng.below(8))
 
   var shares = Shares(candidates, answer, [0, 1, 2, 3])
-  shares.spread(1 + rng.below(4))
+  shares.spread(1 + rng.below(4), each(4, rng.below(4)))
   givers = shares.gifts.map(gift => gift.giver)
   expect least_unevenness(candidates, Set.of(givers).keys(), answer, []) == unevenness(givers)
 }

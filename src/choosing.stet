@@ -18,7 +18,7 @@ pub fn choose(
   words: [Word],
   first_review: Size,
   answer: [Char],
-  max_words: Size,
+  max_words: Int,
   max_steps: Int,
   seed: Int,
 ) -> Choice? {

@@ -18,7 +18,8 @@ data Options {
   out: cli.File,  // the folder to save worksheet.svg and key.svg in
   title: Text = "Word Scramble",  // the sheet's heading
   max_words: WordCount?,  // use at most this many words (default: as many as can give a letter)
-  max_steps: StepCount = 50_000_000,  // give up on a tight --max-words after this much searching
+  // limit the search for a tight --max-words, or few review words
+  max_steps: StepCount = 50_000_000,
   seed: Int = 1,  // another number gives another sheet
 }
 
@@ -82,7 +83,7 @@ fn make_rows(options: Options) -> List<Row> {
 
   dictionary = read_list(options.dictionary.path(), "--dictionary", words.parse_list)
   request = Request {
-    max_words: options.max_words else spelling.size,
+    max_words: options.max_words else (spelling.size + review.size),
     spelling,
     review,
     dictionary: dictionary.flat_map(entry => entry.parts),
@@ -97,6 +98,7 @@ fn make_rows(options: Options) -> List<Row> {
   }
 
   print_left_out(made.left_out)
+  if not made.is_settled { io.print_error(report.unsettled) }
   made.rows
 }
 

@@ -221,6 +221,72 @@ test "the review list rules out anagrams, even when none of its words is needed"
   })
 }
 
+const go_up = "PU  (U)(P) *\nOG  (G)(O)\n"
+
+test "as few review words as possible fill in the missing letters, and are starred" with scenarios {
+  with_tool(() => {
+    review = each("up\n", "1. us\n2. go\n3. pa\n4. up\n", "us up pa")
+    expect run_reviewing("go\n", review, "Go up!") == CommandResult { stdout: go_up }
+  })
+}
+
+test "review words stand in when the spelling words would be too many" with scenarios {
+  with_tool(() => {
+    expect run_reviewing("go\nus\npa\n", "up\n", "Go up!", "-n 2")
+      == CommandResult { stdout: go_up }
+    expect not run_reviewing("go\nus\npa\n", "up\n", "Go up!", "-n 3").stdout.contains("*")
+
+    too_few = "scramble: so few words can't supply the answer's letters: raise --max-words\n"
+    expect run_reviewing("go\nus\npa\n", "up\n", "Go up!", "-n 1")
+      == CommandResult { exit_code: 1, stderr: too_few }
+  })
+}
+
+test "a word in both lists gives its letters once" with scenarios {
+  with_tool(() => {
+    expect run_reviewing("go\n", "up\ngo\n", "Pop gong") == no_puzzle("", "G, N, O, P")
+  })
+}
+
+test "a word that the spelling list can't supply is a review word" with scenarios {
+  with_tool(() => {
+    entry = each("U'P", "UP HIGH")
+    expect run_reviewing("go\n{entry}\n", "up\n", "Go up!").stdout == go_up
+  })
+}
+
+test "a sheet with no spelling word is refused" with scenarios {
+  with_tool(() => {
+    refusal = "scramble: the sheet would have none of the spelling words\n"
+    go_note = "left out GO: it has none of the answer's letters\n"
+    expect run_reviewing("go\n", "up\n", "Up!")
+      == CommandResult { exit_code: 1, stderr: go_note + refusal }
+    expect run_reviewing("us\n", "up\n", "Up!", "-n 1")
+      == CommandResult { exit_code: 1, stderr: refusal }
+    expect saved() == (none, none)
+
+    // UP has all the letters, but has to share them.
+    expect run_reviewing("us\n", "up\n", "Up!").stdout == "PU  U(P) *\nSU  (U)S\n"
+  })
+}
+
+test "it says when the steps ran out before the fewest review words were settled" with scenarios {
+  with_tool(() => {
+    review = "abde abc def cd fe"
+    settled = run_reviewing("gh\n", review, "abcdefg")
+    expect settled.stdout.count("*") == 2 and settled.stderr == ""
+
+    // The search starts with ABDE, which ends up with no circle, and has no steps to go back on it.
+    hurried = run_reviewing("gh\n", review, "abcdefg", "--max-steps 0 -t Hurried")
+    expect hurried.exit_code == 0 and hurried.stdout.count("*") == 2
+    expect hurried.stderr == "there may be a sheet with fewer review words: raise --max-steps\n"
+    expect read_file("out/key.svg")?.contains(">Hurried<") == true
+
+    gave_up = run_reviewing("gh\n", review, "abcdefg", "--max-steps 0 -n 3")
+    expect gave_up.exit_code == 1 and gave_up.stderr.starts_with("scramble: gave up looking")
+  })
+}
+
 fn expect_refusal(result: CommandResult, message: Str) {
   expect result.exit_code == 2 and result.stdout == ""
   expect result.stderr.contains(message)
@@ -355,6 +421,16 @@ test "each seed gives a sheet of its own, the same each time, and the default is
     expect made[0] == made[1] and made[2] == made[3]
     expect Set.of(made.map(sheet => sheet.0)).size == 3
     expect Set.of(made.map(sheet => sheet.1)).size == 3
+  })
+}
+
+test "a review list that isn't needed doesn't change the sheet" (seed: u8) with scenarios {
+  with_samples(() => {
+    write_file("review", "gummy\nbear\nmagma\n")
+    options = "-a 'A gummy bear!' -s {seed} {each("", "-n 4")}"
+    alone = (run_with(options), saved())
+    expect alone.0.exit_code == 0
+    expect (run_with("{options} --review review"), saved()) == alone
   })
 }
 

@@ -1,6 +1,7 @@
 // Makes a whole puzzle: chooses its words, circles their letters and scrambles them.
 import random { Rng }
-import ./cover { Room, can_supply }
+import ./choosing { review_count }
+import ./cover { can_supply }
 import ./lexicon { Lexicon, has_one_reading }
 import ./pairs { Pairs }
 import ./screening { LeftOut, usable_words }
@@ -16,7 +17,7 @@ pub data Request {
   dictionary: List<Word>,
   answer: Word,
   max_words: WordCount,
-  max_steps: Int,  // This limits the search for so few words.
+  max_steps: Int,  // This limits the search for so few words, and for the fewest review words.
   seed: Int,
 }
 
@@ -24,11 +25,20 @@ pub data Row {
   word: Word,
   scramble: Word,
   circles: List<Bool>,  // Whether each letter of the word is circled.
+  is_review: Bool,
 } where circles.size == word.size
 
-pub data Puzzle { rows: List<Row>, left_out: List<LeftOut> }
+pub data Puzzle {
+  rows: List<Row>,
+  left_out: List<LeftOut>,
+  is_settled: Bool,  // Whether it's known that no puzzle has fewer review words.
+}
 
-pub type Obstacle = lacks_letters(List<Char>) | needs_more_words | search_too_long
+pub type Obstacle =
+  | lacks_letters(List<Char>)
+  | needs_more_words
+  | no_spelling_word
+  | search_too_long
 
 // Says why no puzzle can be made. The words that were left out often explain it.
 pub data NoPuzzle { obstacle: Obstacle, left_out: List<LeftOut> }
@@ -88,8 +98,8 @@ spec fn is_shortfall(missing: [Char], words: [Word], answer: [Char]) -> Bool {
   }
 }
 
-// Fails with NoPuzzle if no choice of the usable words can supply the answer, or if `max_words` is
-// so tight that `max_steps` can't settle whether one does.
+// Fails with NoPuzzle if no choice of the usable words that has a spelling word can supply the
+// answer, or if `max_words` is so tight that `max_steps` can't settle whether one does.
 pub fn make(request: Request) -> Puzzle {
   claim if succeeds {
     every letter: Char {
@@ -107,7 +117,7 @@ pub fn make(request: Request) -> Puzzle {
 
   claim if succeeds {
     every row in result.rows {
-      any entry in request.spelling {
+      any entry in request.spelling + request.review {
         entry.letters == row.word and entry.has_only_letters() and not entry.is_phrase()
       }
     }
@@ -116,7 +126,9 @@ pub fn make(request: Request) -> Puzzle {
   claim if succeeds { has_no_repeats(result.rows.map(row => row.word)) }
   claim if succeeds { result.rows.size <= request.max_words }
 
-  spec usable = usable_words(request.spelling, request.listed(), request.answer)
+  spec own = usable_words(request.spelling, request.listed(), request.answer)
+  spec known = usable_words(request.review, request.listed(), request.answer)
+  spec usable = own + known.filter(word => not own.has(word))
   claim if fails NoPuzzle { obstacle: :lacks_letters(missing), .. } {
     is_shortfall(missing, usable, request.answer)
   }
@@ -130,9 +142,10 @@ pub fn make(request: Request) -> Puzzle {
     every letter: Char { request.answer.count_of(letter) <= total_of(usable, letter) }
   }
 
-  // With room for every word, only a lack of letters is a reason to fail.
+  // With room for every word, only a lack of letters or of spelling words is a reason to fail.
   claim if fails and request.max_words >= usable.size {
-    fails NoPuzzle { obstacle: :lacks_letters(_), .. }
+    (fails NoPuzzle { obstacle: :lacks_letters(_), .. })
+      or (own.is_empty() and fails NoPuzzle { obstacle: :no_spelling_word, .. })
   }
 
   // Learning the pairs is only tested. It adds up counts, and looks up keys that it has stored.
@@ -140,26 +153,36 @@ pub fn make(request: Request) -> Puzzle {
 
   lexicon = Lexicon(request.listed())
   screened = screening.screen(request.spelling, lexicon, request.answer)
-  var rng = random.new(request.seed), pool = screened.usable
-  rng.shuffle(edit pool)
+  var spelling = screened.usable
+  var review = screening.review_words(request.review, spelling, lexicon, request.answer)
+  var rng = random.new(request.seed)
+  rng.shuffle(edit spelling)
+
+  // This draws from a copy, so that review words which aren't needed don't change the sheet.
+  var review_rng = copy rng
+  review_rng.shuffle(edit review)
+  first_review = spelling.size
+  pool = spelling + review
 
   // Shuffling changes neither which words there are nor their letters.
   prove has_no_repeats(pool)
   prove every letter: Char { total_of(pool, letter) == total_of(usable, letter) }
-  shares = share_out(pool, request.answer, request.max_words, request.max_steps) catch obstacle {
+  (shares, least_review) = share_out(pool, first_review, request) catch obstacle {
     fail NoPuzzle { obstacle, left_out: screened.left_out }
   }
 
-  var rows = rows_for(shares, Pairs.learn(request.dictionary), edit rng)
+  var rows = rows_for(shares, first_review, Pairs.learn(request.dictionary), edit rng)
+  review_rows = rows.count(row => row.is_review)
+  if review_rows > 0 { rng.shuffle(edit rows) }  // They would otherwise all come last.
 
   // The answer should take some unscrambling too.
   if circled(rows) == request.answer { rows.reverse() }
 
-  Puzzle { rows, left_out: screened.left_out }
+  Puzzle { rows, left_out: screened.left_out, is_settled: review_rows <= least_review }
 }
 
 // Makes a row for each word that has a share.
-fn rows_for(shares: Shares, pairs: Pairs, edit rng: Rng) -> List<Row> {
+fn rows_for(shares: Shares, first_review: Size, pairs: Pairs, edit rng: Rng) -> List<Row> {
   proved require has_no_repeats(shares.words) and every word in shares.words { can_scramble(word) }
   claim every letter: Char {
     total_circled(result, letter) == shares.letters().count_of(letter)
@@ -187,7 +210,12 @@ fn rows_for(shares: Shares, pairs: Pairs, edit rng: Rng) -> List<Row> {
     proof one_more_giver(shares.gifts, i)
     circles = circle(word, shares.of(i), edit rng)
     if circles.has(true) {
-      rows.push(Row { word, scramble: scramble(word, pairs, edit rng), circles })
+      rows.push(Row {
+        word,
+        scramble: scramble(word, pairs, edit rng),
+        circles,
+        is_review: i >= first_review,
+      })
     }
   }
 
@@ -202,32 +230,58 @@ proof fn one_more_giver(gifts: [Gift], giver: Size) {
   }
 }
 
-fn share_out(pool: [Word], answer: [Char], max_words: WordCount, max_steps: Int) -> Shares {
+// The review words are those from the index `first_review` on. Also returns how many of them are
+// known to be needed.
+fn share_out(pool: [Word], first_review: Size, request: Request) -> (Shares, Size) {
   from pool
-  proved require has_no_repeats(pool)
-  claim if succeeds { result.words == pool and result.letters() == answer }
-  claim if succeeds { result.word_count() <= max_words }
+  proved require has_no_repeats(pool) and first_review <= pool.size
+
+  spec answer = request.answer
+  spec max_words = request.max_words
+  claim if succeeds { result.0.words == pool and result.0.letters() == answer }
+  claim if succeeds { result.0.word_count() <= max_words }
   claim if fails :lacks_letters(missing) { is_shortfall(missing, pool, answer) }
   claim if fails :needs_more_words { not can_supply(pool, answer, max_words) }
   claim if fails :needs_more_words | :search_too_long {
     every letter: Char { answer.count_of(letter) <= total_of(pool, letter) }
   }
 
-  claim if fails and max_words >= pool.size { fails :lacks_letters(_) }
+  claim if fails and max_words >= pool.size {
+    (fails :lacks_letters(_)) or (first_review == 0 and fails :no_spelling_word)
+  }
+
   claim never panics except ["deep recursion"]
 
   proof words.total_when_joined(pool)
-  missing = cover.lacking(answer, pool.flat_map(word => word))
+  missing = cover.lacking(request.answer, pool.flat_map(word => word))
   if not missing.is_empty() { fail Obstacle.lacks_letters(missing.sorted()) }
 
-  var steps_left = max_steps
-  room = Room { words: max_words, review_words: 0, first_review: pool.size }
-  proof cover.chosen_by_index(pool, answer, max_words)
-  found = cover.find(pool, answer, room, edit steps_left) catch _ { fail Obstacle.search_too_long }
-  starters = found else fail Obstacle.needs_more_words
-  var shares = Shares(pool, answer, starters)
-  shares.spread(max_words, pool.size)
-  shares
+  found = choosing.choose(
+    pool, first_review, request.answer, request.max_words, request.max_steps, request.seed,
+  ) catch _ {
+    fail Obstacle.search_too_long
+  }
+
+  choice = found else fail Obstacle.needs_more_words
+  if first_review == 0 or choice.least_review >= request.max_words {
+    fail Obstacle.no_spelling_word
+  }
+
+  // The steps ran out before it found a choice that leaves room for a spelling word.
+  if review_count(choice.chosen, first_review) >= request.max_words {
+    fail Obstacle.search_too_long
+  }
+
+  var shares = Shares(pool, request.answer, spelling_first(choice.chosen, first_review))
+  shares.spread(request.max_words, first_review)
+  (shares, choice.least_review)
+}
+
+// The first starter is sure of a letter, so that's a spelling word, even if none was chosen.
+fn spelling_first(chosen: [Size], first_review: Size) -> List<Size> {
+  var starters = chosen.filter(word => word < first_review)
+  if starters.is_empty() { starters.push(0) }
+  starters + chosen.filter(word => word >= first_review)
 }
 
 // Circles the letters of `share`. Where the word has spare copies of one, it chooses at random.

@@ -3,7 +3,8 @@ import unicode
 import ./puzzle { Obstacle, Row }
 import ./words { spell }
 
-// Returns a line for each row, with its scramble and its word. Circled letters are in parentheses.
+// Returns a line for each row, with its scramble and its word. Circled letters are in parentheses,
+// and a review word has a star.
 pub fn summary(rows: [Row]) -> Text {
   unicode.format_table(rows.map(row => [spell(row.scramble), marked(row)]), [:left, :left])
 }
@@ -14,8 +15,11 @@ fn marked(row: Row) -> Text {
     text.add(if row.circles[i] { "({letter})" } else { "{letter}" })
   }
 
+  if row.is_review { text.add(" *") }
   text
 }
+
+pub const unsettled = "there may be a sheet with fewer review words: raise --max-steps"
 
 pub fn explain(obstacle: Obstacle) -> Text {
   match obstacle {
@@ -24,6 +28,7 @@ pub fn explain(obstacle: Obstacle) -> Text {
       "the answer needs letters that the usable words can't supply: {list}"
     }
     :needs_more_words => "so few words can't supply the answer's letters: raise --max-words"
+    :no_spelling_word => "the sheet would have none of the spelling words"
     :search_too_long => {
       "gave up looking for so few words: raise --max-words, or --max-steps to look for longer"
     }

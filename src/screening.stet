@@ -1,4 +1,4 @@
-// Decides which spelling words may go on a sheet.
+// Decides which spelling and review words may go on a sheet.
 import ./lexicon { Lexicon, has_one_reading }
 import ./scramble { can_scramble }
 import ./words { Entry, Word, has_no_repeats, spell }
@@ -74,6 +74,17 @@ pub fn screen(spelling: [Entry], lexicon: Lexicon, answer: [Char]) -> Screened {
   }
 
   Screened { usable: usable.keys(), left_out }
+}
+
+// Returns the usable review words, each once, apart from those that are among `spelling_words`.
+pub fn review_words(
+  review: [Entry],
+  spelling_words: [Word],
+  lexicon: Lexicon,
+  answer: [Char],
+) -> List<Word> {
+  known = Set.of(spelling_words)
+  screen(review, lexicon, answer).usable.filter(word => not known.has(word))
 }
 
 fn objection(entry: Entry, lexicon: Lexicon, answer: [Char]) -> Reason? {

@@ -8,6 +8,7 @@ fn row_of(word: Str, scramble: Str, circled: [Int]) -> Row {
     word: letters,
     scramble: letters_of(scramble),
     circles: List.filled_by(letters.size, i => circled.has(i)),
+    is_review: false,
   }
 }
 

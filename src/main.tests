@@ -248,6 +248,27 @@ test "a word in both lists gives its letters once" with scenarios {
   })
 }
 
+test "a review entry that's left out is reported only if it has a missing letter" with scenarios {
+  with_tool(() => {
+    expect run_reviewing("go\n", "up\nice cream\n", "Go cup")
+      == no_puzzle(phrase_note("ICE CREAM"), "C")
+
+    spelling = "go\nhot dog\nice cream\n"
+    review = "up\ncan't\nhot pot\nIce  Cream\ncat\nact\ncan't\nzoo\nhe\n"
+    notes = phrase_note("HOT DOG") + phrase_note("ICE CREAM")
+    review_notes = """
+      left out CAN'T: it has a character that isn't a letter
+      left out CAT: its letters also spell ACT
+      left out ACT: its letters also spell CAT
+
+      """
+    expect run_reviewing(spelling, review, "Go cup") == no_puzzle(notes + review_notes, "C")
+    expect run_reviewing(spelling, review, "Go up")
+      == CommandResult { stdout: go_up, stderr: notes }
+    expect run_reviewing(spelling, review, "Go up", "-n 1").stderr.count("left out") == 2
+  })
+}
+
 test "a word that the spelling list can't supply is a review word" with scenarios {
   with_tool(() => {
     entry = each("U'P", "UP HIGH")

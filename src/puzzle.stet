@@ -168,7 +168,12 @@ pub fn make(request: Request) -> Puzzle {
   prove has_no_repeats(pool)
   prove every letter: Char { total_of(pool, letter) == total_of(usable, letter) }
   (shares, least_review) = share_out(pool, first_review, request) catch obstacle {
-    fail NoPuzzle { obstacle, left_out: screened.left_out }
+    :lacks_letters(missing) = obstacle else fail NoPuzzle { obstacle, left_out: screened.left_out }
+
+    // The review list may be long, so only the entries that might have helped are reported.
+    relevant = request.review.filter(entry => entry.letters.any(letter => missing.has(letter)))
+    both = screening.screen(request.spelling + relevant, lexicon, request.answer)
+    fail NoPuzzle { obstacle, left_out: both.left_out }
   }
 
   var rows = rows_for(shares, first_review, Pairs.learn(request.dictionary), edit rng)

@@ -199,6 +199,19 @@ pub fn Page.rows(self) -> List<Text> {
   })
 }
 
+// Returns the number that's just left of each scramble, with any star, as in "*2.".
+pub fn Page.numbers(self) -> List<Text> {
+  @labels.filter(label => label.is_scramble).map(scramble => {
+    beside = @labels.filter(label => {
+      label.area.right <= scramble.area.left
+        and label.area.top >= scramble.area.top
+        and label.area.bottom <= scramble.area.bottom
+    })
+
+    beside.max_by(label => label.area.right)?.text else panic("a row has a number")
+  })
+}
+
 fn is_near(a: F64, b: F64) -> Bool { (a - b).abs() <= rounding }
 
 fn LetterBox.shown(self) -> Text {

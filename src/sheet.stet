@@ -18,6 +18,8 @@ const instructions = """
   Then arrange the circled letters to answer the riddle.
   """
 
+const star_note = "A starred word is a review word."
+
 pub data Sheet { title: Text, riddle: Text, answer: Text, rows: List<Row> }
 
 pub type Version = worksheet | key
@@ -26,9 +28,12 @@ pub fn Sheet.svg(self, version: Version) -> Text {
   var page = Drawing { width: page_width, height: page_height }
   page.parts.push(masthead(version))
 
+  has_review = @rows.any(row => row.is_review)
+  directions = if has_review { "{instructions}\n{star_note}" } else { instructions }
+
   // The heading and the riddle take what they need, within limits, and the words get the rest.
   heading = stack(
-    [paragraph(@title, 26.0, inner_width, "bold"), paragraph(instructions, 12.5, inner_width)],
+    [paragraph(@title, 26.0, inner_width, "bold"), paragraph(directions, 12.5, inner_width)],
     6.0,
   )
   heading_top = margin + 34.0
@@ -89,15 +94,16 @@ fn letter_box(letter: Char, is_circled: Bool, version: Version) -> Drawing {
 
 fn side_by_side(items: [Drawing]) -> Drawing { flow(items, F64.infinity(), 0.0, 0.0) }
 
-// Draws a row's number, its scramble, and its boxes below that.
+// Draws a row's number, with a star for a review word, its scramble, and its boxes below that.
 fn word_cell(position: Int, row: Row, version: Version) -> Drawing {
   (indent, label_height) = (26.0, 23.0)
+  star = if row.is_review { "*" } else { "" }
   boxes = side_by_side(
     List.filled_by(row.word.size, i => letter_box(row.word[i], row.circles[i], version))
   )
   var cell = Drawing { width: indent + boxes.width, height: label_height + boxes.height }
   cell.parts.push("""
-    <text x="{number(indent - 7.0)}" y="16" text-anchor="end" font-size="12" fill="#555">{position}.</text>
+    <text x="{number(indent - 7.0)}" y="16" text-anchor="end" font-size="12" fill="#555">{star}{position}.</text>
     <text class="scramble" x="{number(indent)}" y="16" text-anchor="start" font-size="18" font-weight="bold" letter-spacing="4">{spell(row.scramble)}</text>
 
     """)

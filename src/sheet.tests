@@ -46,6 +46,22 @@ test "the worksheet shows the title, the riddle, its punctuation and the scrambl
     .contains(each(">Week 3<", ">Who is it for?<", ">!<", ">GROF<", ">NSU<"))
 }
 
+fn starred(sheet: Sheet, is_review: fn(Int) -> Bool) -> Sheet {
+  rows = List.filled_by(sheet.rows.size, i => Row { ..sheet.rows[i], is_review: is_review(i) })
+  Sheet { ..sheet, rows }
+}
+
+test "a review word has a star beside its number, and the instructions say what that means" {
+  page = read_page(starred(sample(), i => i == 1).svg(each(Version.all)))
+  expect page.numbers() == ["1.", "*2."]
+  expect page.labels.count(label => label.text == "A starred word is a review word.") == 1
+}
+
+test "a sheet with no review word has no star, and doesn't mention one" {
+  svg = sample().svg(each(Version.all))
+  expect not svg.contains("*") and not svg.contains("starred")
+}
+
 test "a picture in the answer is printed whole" {
   picture = each("🇬🇧", "👍🏽", "🐻\u{200d}❄\u{fe0f}", "1\u{fe0f}\u{20e3}")
   svg = Sheet { ..sample(), answer: "For us{picture}" }.svg(:key)
@@ -128,6 +144,12 @@ test "hundreds of words stay apart and on the page" {
   expect_tidy_and_complete(Sheet { ..sample(), rows: wide_rows(200, 3) })
 }
 
+test "stars stay apart and on the page, beside numbers of any width" {
+  (count, size) = each((2, 2), (2, 28), (12, 8), (12, 16), (30, 9), (120, 3), (120, 40))
+  sheet = starred(Sheet { ..sample(), rows: wide_rows(count, size) }, i => i > 0)
+  read_page(sheet.svg(:worksheet)).expect_tidy()
+}
+
 test "a long title, riddle and answer leave the words their room" {
   long = each("Why, oh why? ".repeat(25), "W".repeat(90), "a\n".repeat(60), "w!".repeat(40))
   expect_tidy_and_complete(Sheet {
@@ -155,12 +177,15 @@ fn random_text(chars: [Char], word_count: Int, max_size: Int, edit rng: Rng) -> 
 test "any mix of sizes stays apart and on the page" (seed: u32) {
   var rng = random.new(seed)
   list = random_text(letters_of("aimwé"), 1 + rng.below(25), 2 + rng.below(20), edit rng)
-  expect_tidy_and_complete(Sheet {
+  sheet = Sheet {
     title: random_text(measured_chars, rng.below(12), 12, edit rng),
     riddle: random_text(measured_chars, 1 + rng.below(40), 12, edit rng),
     answer: "a" + random_text("aimwé'!&4-".char_list(), rng.below(12), 2 + rng.below(20), edit rng),
     rows: list.words().map(word => row_of(word, word, [0])),
-  })
+  }
+
+  expect_tidy_and_complete(sheet)
+  read_page(starred(sheet, _ => rng.below(3) > 0).svg(:worksheet)).expect_tidy()
 }
 
 // A page that shrank everything to a speck would be tidy too.

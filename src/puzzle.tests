@@ -102,3 +102,85 @@ test "it keeps every rule, and uses as many words as a search of all puzzles can
 
   expect letters.sorted() == request.answer.sorted()
 }
+
+test "the seed mixes the rows of both kinds" {
+  places = List.filled_by(20, seed => {
+    request = request_for("cat hat", "dog", "tzzc", seed: seed, review: "fizz")
+    make(request).rows.find_where(row => row.is_review)
+  })
+
+  expect Set.of(places).size == 3
+}
+
+// Returns the words of each puzzle that there is, by trying every word for every letter.
+fn all_puzzles(fair_words: [Word], answer: [Char], givers: [Word] = []) -> List<Set<Word>> {
+  if givers.size == answer.size { return [Set.of(givers)] }
+
+  letter = answer[givers.size]
+  fair_words.flat_map(word => {
+    given =
+      List.filled_by(givers.size, j => j).count(j => givers[j] == word and answer[j] == letter)
+    if given == word.count(own => own == letter) { return List<Set<Word>>() }
+    all_puzzles(fair_words, answer, givers + [word])
+  })
+}
+
+// Few enough of these are anagrams that most answers can be supplied.
+fn varied_words(count: Int, edit rng: Rng) -> List<Word> {
+  alphabet = letters_of("abcdefg")
+  List.filled_by(count, _ => List.filled_by(2 + rng.below(3), _ => alphabet[rng.below(7)]))
+}
+
+test "review words are used, or refused, just as a list of all puzzles says" (seed: u32) {
+  var rng = random.new(seed)
+  spelling = varied_words(1 + rng.below(4), edit rng)
+  review = varied_words(1 + rng.below(6), edit rng) + spelling.first_items(rng.below(2))
+  dictionary = varied_words(2, edit rng)
+  answer = varied_words(2, edit rng).flat_map(word => word)[rng.below(4)..].first_items(6)
+  max_words = each(1, 2, 3, 99)
+  max_steps = each(Int.max_value(), 0)
+  request = Request {
+    ..request_for(spelling.map(word => spell(word)).join("\n"), "", spell(answer), max_words, seed),
+    review: parse_spelling_list(review.map(word => spell(word)).join("\n")),
+    dictionary,
+    max_steps,
+  }
+
+  listed = spelling + review + dictionary
+  fair_words = Set.of(spelling + review).keys().filter(word => {
+    Set.of(word).size > 1 and listed.all(other => other == word or other.sorted() != word.sorted())
+  })
+
+  of_any_size = all_puzzles(fair_words, answer)
+  small_enough = of_any_size.filter(sheet => sheet.size <= max_words)
+  allowed = small_enough.filter(sheet => sheet.has_any(Set.of(spelling)))
+  puzzle = make(request) catch refusal {
+    expect match refusal.obstacle {
+      :lacks_letters(_) => of_any_size.is_empty()
+      :needs_more_words => small_enough.is_empty() and not of_any_size.is_empty()
+      :no_spelling_word => allowed.is_empty() and not small_enough.is_empty()
+      :search_too_long => max_steps == 0 and max_words < 99 and not of_any_size.is_empty()
+    }
+
+    return
+  }
+
+  used = Set.of(puzzle.rows.map(row => row.word))
+  expect allowed.has(used) and used.size == puzzle.rows.size
+  expect circled(puzzle.rows).sorted() == answer.sorted()
+  for row in puzzle.rows {
+    expect row.is_review == not spelling.has(row.word)
+    expect row.circles.has(true) and not listed.has(row.scramble)
+  }
+
+  starred = used.difference(Set.of(spelling))
+  fewest = allowed.map(sheet => sheet.count(word => not spelling.has(word))).min()
+  expect if puzzle.is_settled {
+    fewest == starred.size
+  } else {
+    max_steps == 0 and starred.size > 0
+  }
+
+  beside_those = allowed.filter(sheet => sheet.difference(Set.of(spelling)) == starred)
+  expect beside_those.map(sheet => sheet.size).max() == used.size
+}

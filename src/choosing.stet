@@ -1,5 +1,5 @@
 // Chooses words that supply the answer, with as few review words among them as it can.
-import ./cover { OutOfSteps, Room, find }
+import ./cover { OutOfSteps, Room, can_supply, covers, find, needs_reviews, reviews_in }
 import ./words { Word }
 
 pub data Choice {
@@ -8,6 +8,8 @@ pub data Choice {
 }
 
 pub fn review_count(chosen: [Size], first_review: Size) -> Size {
+  claim result == reviews_in(chosen, first_review)
+
   chosen.count(word => word >= first_review)
 }
 
@@ -22,11 +24,26 @@ pub fn choose(
   max_steps: Int,
   seed: Int,
 ) -> Choice? {
-  require first_review <= words.size
+  require first_review <= words.size, max_words >= 0
+
+  spec spelling = words[..first_review]
+  spec review_words = words.size - first_review
+  claim if succeeds and result is some(choice) {
+    choice.chosen.size <= max_words
+      and covers(words, choice.chosen, answer)
+      and needs_reviews(words, spelling, answer, max_words, choice.least_review)
+      and reviews_in(choice.chosen, first_review) <= review_words
+      and choice.least_review <= review_words
+  }
+
+  claim if succeeds and result is none { not can_supply(words, answer, max_words) }
+  claim if max_words >= words.size { succeeds }
+  claim terminates
 
   var steps_left = max_steps, least_review: Size = 0
   var room = Room { words: max_words, review_words: 0, first_review }
   has_review = first_review < words.size
+  proof cover.no_choice_at_all(words, first_review, answer, max_words)
 
   // The spelling words get the first try, so that a review list costs them no steps.
   {
@@ -45,6 +62,11 @@ pub fn choose(
   room.review_words = words.size - first_review
   var chosen = try find(words, answer, room, edit steps_left)
   while review_count(chosen, first_review) > least_review {
+    invariant chosen.size <= max_words and covers(words, chosen, answer)
+    invariant needs_reviews(words, spelling, answer, max_words, least_review)
+    invariant reviews_in(chosen, first_review) <= review_words and least_review <= review_words
+    decreases reviews_in(chosen, first_review) - least_review
+
     room.review_words = review_count(chosen, first_review) - 1
     match (find(words, answer, room, edit steps_left) catch _ { break }) {
       some(better) => chosen = better

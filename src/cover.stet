@@ -52,17 +52,6 @@ pub spec fn reviews_in(chosen: [Size], first_review: Int) -> Int {
   chosen.count(word => word >= first_review)
 }
 
-// The words at the indexes `chosen` fit in the room, and have all the answer's letters.
-pub spec fn solves(words: [Word], chosen: [Size], answer: [Char], room: Room) -> Bool {
-  chosen.size <= max(room.words, 0)
-    and reviews_in(chosen, room.first_review) <= room.review_words
-    and covers(words, chosen, answer)
-}
-
-pub spec fn is_solvable(words: [Word], answer: [Char], room: Room) -> Bool {
-  any chosen: List<Size> { solves(words, chosen, answer, room) }
-}
-
 // These are at most `max_words` different words from the list, with all the answer's letters.
 pub spec fn is_choice(choice: [Word], words: [Word], answer: [Char], max_words: Int) -> Bool {
   choice.size <= max_words
@@ -73,6 +62,52 @@ pub spec fn is_choice(choice: [Word], words: [Word], answer: [Char], max_words: 
 
 pub spec fn can_supply(words: [Word], answer: [Char], max_words: Int) -> Bool {
   any choice: List<Word> { is_choice(choice, words, answer, max_words) }
+}
+
+// Every choice has at least `count` words that aren't among the `spelling` words.
+pub spec fn needs_reviews(
+  words: [Word],
+  spelling: [Word],
+  answer: [Char],
+  max_words: Int,
+  count: Int,
+) -> Bool {
+  every choice: List<Word> {
+    if is_choice(choice, words, answer, max_words) {
+      choice.count(word => not spelling.has(word)) >= count
+    }
+  }
+}
+
+// No choice has more review words than there are, so there's none that has to.
+pub proof fn no_choice_at_all(
+  words: List<Word>,
+  first_review: Size,
+  answer: [Char],
+  max_words: Int,
+) {
+  require first_review <= words.size
+  claim if needs_reviews(
+    words,
+    words[..first_review],
+    answer,
+    max_words,
+    words.size - first_review + 1,
+  ) {
+    not can_supply(words, answer, max_words)
+  }
+
+  prove every choice: List<Word> {
+    if is_choice(choice, words, answer, max_words) {
+      choice.count(word => not words[..first_review].has(word)) <= words.size - first_review
+    }
+  } by {
+    pigeonhole(
+      choice.filter(word => not words[..first_review].has(word)),
+      word => word,
+      words[first_review..],
+    )
+  }
 }
 
 // A list has no more indexes than it has items.
@@ -112,8 +147,17 @@ pub fn find(
   edit steps_left: Int,
   preference: Preference = :most_useful,
 ) -> List<Size>? {
-  claim if succeeds and result is some(chosen) { solves(words, chosen, answer, room) }
-  claim if succeeds and result is none { not is_solvable(words, answer, room) }
+  require room.first_review <= words.size
+  claim if succeeds and result is some(chosen) {
+    chosen.size <= max(room.words, 0)
+      and reviews_in(chosen, room.first_review) <= room.review_words
+      and covers(words, chosen, answer)
+  }
+
+  claim if succeeds and result is none {
+    needs_reviews(words, words[..room.first_review], answer, room.words, room.review_words + 1)
+  }
+
   claim if room.words >= words.size and room.first_review + room.review_words >= words.size {
     succeeds
   }
@@ -124,6 +168,7 @@ pub fn find(
   for word, letters in words {
     invariant offers.size == word
       and every i, offer in offers { offer.word == i and offer.letters == words[i] }
+    invariant reviews_among(offers, room.first_review) == max(word - room.first_review, 0)
 
     offers.push(Offer { word, letters })
   }
@@ -132,6 +177,7 @@ pub fn find(
     few_indexes(chosen, words.size)
   }
 
+  proof chosen_by_index(words, answer, room)
   search(offers, answer, room, edit steps_left, preference)
 }
 
@@ -172,10 +218,9 @@ fn search(
     invariant has_same_covers(offers, earlier_offers, needed, room)
     invariant is_distinct(offers)
       and is_largest_first(offers)
-      and offers.size <= earlier_offers.size
-    invariant if is_ample(room, earlier_offers) {
-      is_ample(room, offers) and has_cover(offers, needed, room)
-    }
+      and has_no_more(offers, earlier_offers, room)
+      and has_room_for_each(room, offers)
+    invariant if is_ample(room, earlier_offers) { has_cover(offers, needed, room) }
 
     proof needs_an_offer(offers, needed, scarcest, room)
     spec before = offers
@@ -228,7 +273,8 @@ fn drop_lesser(edit offers: List<Offer>, tried: Offer, room: Room) {
 fn drop_too_small(edit offers: List<Offer>, needed: [Char], room: Room) {
   require room.words >= 1
   proved require is_distinct(offers) and is_largest_first(offers)
-  claim is_distinct(offers) and is_largest_first(offers) and offers.size <= old offers.size
+  claim is_distinct(offers) and is_largest_first(offers) and has_no_more(offers, old offers, room)
+  claim every offer in offers { (old offers).has(offer) }
   claim has_same_covers(offers, old offers, needed, room)
 
   from_others = offers.first_items(room.words - 1).sum(offer => i128(offer.letters.size))
@@ -243,9 +289,11 @@ fn drop_too_small(edit offers: List<Offer>, needed: [Char], room: Room) {
 // The review words have to give what the spelling words can't. This drops each one that would fall
 // short of that, even beside those that give the most of it.
 fn drop_weak_reviews(edit offers: List<Offer>, needed: [Char], room: Room) {
+  require room.words >= 1
   proved require is_distinct(offers)
-  claim is_distinct(offers) and offers.size <= old offers.size
+  claim is_distinct(offers)
   claim has_same_covers(offers, old offers, needed, room)
+  claim has_no_more(offers, old offers, room) and has_room_for_each(room, offers)
 
   reviews = offers.filter(offer => room.is_review(offer.word))
   if reviews.is_empty() { return }
@@ -262,17 +310,28 @@ fn drop_weak_reviews(edit offers: List<Offer>, needed: [Char], room: Room) {
   offers.retain(offer => {
     not room.is_review(offer.word) or lacking(short, offer.letters).size <= from_others
   })
+
+  prove every chosen: List<Size> {
+    if is_cover(old offers, chosen, needed, room) { is_cover(offers, chosen, needed, room) }
+  } by {
+    reviews_give_enough(old offers, helpers, chosen, needed, short, room)
+  }
 }
 
 // Cuts each offer down to the part that's needed, and leaves it out if no part is.
 fn useful(offers: [Offer], needed: [Char]) -> List<Offer> {
   proved require is_distinct(offers)
   claim result.size <= offers.size
+  claim every first: Size { reviews_among(result, first) <= reviews_among(offers, first) }
   claim is_distinct(result) and is_within(result, offers) and gives_as_much(result, offers, needed)
 
   var kept = List<Offer>()
   for done, offer in offers {
     invariant is_within(kept, offers[..done]) and gives_as_much(kept, offers[..done], needed)
+    invariant every first: Size {
+      reviews_among(kept, first) <= reviews_among(offers[..done], first)
+    }
+
     invariant is_distinct(kept) and every cut in kept {
       any i in 0..done { offers[i].word == cut.word }
     }

@@ -1,7 +1,7 @@
 // Makes a whole puzzle: chooses its words, circles their letters and scrambles them.
 import random { Rng }
 import ./choosing { review_count }
-import ./cover { can_supply }
+import ./cover { can_supply, covers, is_choice, needs_reviews, reviews_in, stock }
 import ./lexicon { Lexicon, has_one_reading }
 import ./pairs { Pairs }
 import ./screening { LeftOut, usable_words }
@@ -91,6 +91,22 @@ spec fn is_fair(row: Row, listed: [Word]) -> Bool {
     and not listed.has(row.scramble)
 }
 
+// The list has this word as an entry of its own, with nothing but letters.
+spec fn is_entry(word: [Char], list: [Entry]) -> Bool {
+  any entry in list {
+    entry.letters == word and entry.has_only_letters() and not entry.is_phrase()
+  }
+}
+
+// Some choice of words supplies the answer, but none that has a spelling word.
+spec fn crowds_out(words: [Word], spelling: [Word], answer: [Char], max_words: Int) -> Bool {
+  can_supply(words, answer, max_words) and every choice: List<Word> {
+    if is_choice(choice, words, answer, max_words) {
+      every word in choice { not spelling.has(word) }
+    }
+  }
+}
+
 // `missing` has each letter as often as the words fall short of the answer, which they do.
 spec fn is_shortfall(missing: [Char], words: [Word], answer: [Char]) -> Bool {
   not missing.is_empty() and every letter: Char {
@@ -117,10 +133,16 @@ pub fn make(request: Request) -> Puzzle {
 
   claim if succeeds {
     every row in result.rows {
-      any entry in request.spelling + request.review {
-        entry.letters == row.word and entry.has_only_letters() and not entry.is_phrase()
-      }
+      is_entry(row.word, request.spelling) or is_entry(row.word, request.review)
     }
+  }
+
+  claim if succeeds {
+    every row in result.rows { row.is_review == not is_entry(row.word, request.spelling) }
+  }
+
+  claim if succeeds {
+    any row in result.rows { not row.is_review }
   }
 
   claim if succeeds { has_no_repeats(result.rows.map(row => row.word)) }
@@ -129,6 +151,20 @@ pub fn make(request: Request) -> Puzzle {
   spec own = usable_words(request.spelling, request.listed(), request.answer)
   spec known = usable_words(request.review, request.listed(), request.answer)
   spec usable = own + known.filter(word => not own.has(word))
+  claim if succeeds and result.is_settled {
+    needs_reviews(
+      usable,
+      own,
+      request.answer,
+      request.max_words,
+      result.rows.count(row => row.is_review),
+    )
+  }
+
+  claim if fails NoPuzzle { obstacle: :no_spelling_word, .. } {
+    crowds_out(usable, own, request.answer, request.max_words)
+  }
+
   claim if fails NoPuzzle { obstacle: :lacks_letters(missing), .. } {
     is_shortfall(missing, usable, request.answer)
   }
@@ -153,20 +189,14 @@ pub fn make(request: Request) -> Puzzle {
 
   lexicon = Lexicon(request.listed())
   screened = screening.screen(request.spelling, lexicon, request.answer)
-  var spelling = screened.usable
-  var review = screening.review_words(request.review, spelling, lexicon, request.answer)
+  first_review = screened.usable.size
   var rng = random.new(request.seed)
-  rng.shuffle(edit spelling)
+  review = screening.review_words(request.review, screened.usable, lexicon, request.answer)
+  prove usable == screened.usable + review
+  pool = shuffled_pool(screened.usable, review, edit rng)
+  proof lists_of(request, request.listed())
+  prove every word in pool { is_offered(word, request, request.listed(), own) }
 
-  // This draws from a copy, so that review words which aren't needed don't change the sheet.
-  var review_rng = copy rng
-  review_rng.shuffle(edit review)
-  first_review = spelling.size
-  pool = spelling + review
-
-  // Shuffling changes neither which words there are nor their letters.
-  prove has_no_repeats(pool)
-  prove every letter: Char { total_of(pool, letter) == total_of(usable, letter) }
   (shares, least_review) = share_out(pool, first_review, request) catch obstacle {
     :lacks_letters(missing) = obstacle else fail NoPuzzle { obstacle, left_out: screened.left_out }
 
@@ -177,17 +207,63 @@ pub fn make(request: Request) -> Puzzle {
   }
 
   var rows = rows_for(shares, first_review, Pairs.learn(request.dictionary), edit rng)
-  review_rows = rows.count(row => row.is_review)
-  if review_rows > 0 { rng.shuffle(edit rows) }  // They would otherwise all come last.
+  arrange(edit rows, request.answer, edit rng)
+  is_settled = rows.count(row => row.is_review) <= least_review
+  Puzzle { rows, left_out: screened.left_out, is_settled }
+}
+
+// What's known of a word that may go on the sheet, given the usable spelling words.
+spec fn is_offered(word: Word, request: Request, listed: [Word], own: [Word]) -> Bool {
+  has_one_reading(word, listed)
+    and (any letter in request.answer { word.has(letter) })
+    and (is_entry(word, request.spelling) or is_entry(word, request.review))
+    and own.has(word) == is_entry(word, request.spelling)
+}
+
+proof fn lists_of(request: Request, listed: [Word]) {
+  spec own = usable_words(request.spelling, listed, request.answer)
+  claim every word in own { is_offered(word, request, listed, own) }
+  claim every word in usable_words(request.review, listed, request.answer) {
+    is_offered(word, request, listed, own)
+  }
+}
+
+// Returns the spelling words in a random order, and then the review words in one.
+fn shuffled_pool(take spelling: List<Word>, take review: List<Word>, edit rng: Rng) -> List<Word> {
+  proved require has_no_repeats(spelling) and has_no_repeats(review)
+  proved require every word in review { not spelling.has(word) }
+
+  spec both = old spelling + old review
+  spec first_review = (old spelling).size
+  claim result.size == both.size and has_no_repeats(result)
+  claim every letter: Char { total_of(result, letter) == total_of(both, letter) }
+  claim every word: Word { result.has(word) == both.has(word) }
+  claim every word: Word { result[..first_review].has(word) == (old spelling).has(word) }
+
+  rng.shuffle(edit spelling)
+
+  // This draws from a copy, so that review words which aren't needed don't change the sheet.
+  var review_rng = copy rng
+  review_rng.shuffle(edit review)
+  prove has_no_repeats(spelling) and has_no_repeats(review)
+  spelling + review
+}
+
+// Puts the rows in their order on the sheet. The spelling words are already in a random one.
+fn arrange(edit rows: List<Row>, answer: [Char], edit rng: Rng) {
+  proved require has_no_repeats(rows.map(row => row.word))
+  claim is_permutation(rows, old rows) and has_no_repeats(rows.map(row => row.word))
+
+  if rows.any(row => row.is_review) { rng.shuffle(edit rows) }
+  prove has_no_repeats(rows.map(row => row.word))
 
   // The answer should take some unscrambling too.
-  if circled(rows) == request.answer { rows.reverse() }
-
-  Puzzle { rows, left_out: screened.left_out, is_settled: review_rows <= least_review }
+  if circled(rows) == answer { rows.reverse() }
 }
 
 // Makes a row for each word that has a share.
 fn rows_for(shares: Shares, first_review: Size, pairs: Pairs, edit rng: Rng) -> List<Row> {
+  proved require first_review <= shares.words.size
   proved require has_no_repeats(shares.words) and every word in shares.words { can_scramble(word) }
   claim every letter: Char {
     total_circled(result, letter) == shares.letters().count_of(letter)
@@ -200,6 +276,11 @@ fn rows_for(shares: Shares, first_review: Size, pairs: Pairs, edit rng: Rng) -> 
       and row.circles.has(true)
       and is_permutation(row.scramble, row.word)
       and row.scramble != row.word
+      and row.is_review == not shares.words[..first_review].has(row.word)
+  }
+
+  claim if any gift in shares.gifts { gift.giver < first_review } {
+    any row in result { not row.is_review }
   }
 
   var rows = List<Row>()
@@ -211,6 +292,13 @@ fn rows_for(shares: Shares, first_review: Size, pairs: Pairs, edit rng: Rng) -> 
 
     invariant rows.size <= range_list(0, i).count(earlier => shares.gives(earlier))
     invariant every row in rows { shares.words[..i].has(row.word) }
+    invariant every row in rows {
+      row.is_review == not shares.words[..first_review].has(row.word)
+    }
+
+    invariant if any gift in shares.gifts { gift.giver < min(i, first_review) } {
+      any row in rows { not row.is_review }
+    }
 
     proof one_more_giver(shares.gifts, i)
     circles = circle(word, shares.of(i), edit rng)
@@ -240,11 +328,23 @@ proof fn one_more_giver(gifts: [Gift], giver: Size) {
 fn share_out(pool: [Word], first_review: Size, request: Request) -> (Shares, Size) {
   from pool
   proved require has_no_repeats(pool) and first_review <= pool.size
+  proved require every word in pool {
+    any letter in request.answer { word.has(letter) }
+  }
 
   spec answer = request.answer
   spec max_words = request.max_words
   claim if succeeds { result.0.words == pool and result.0.letters() == answer }
   claim if succeeds { result.0.word_count() <= max_words }
+  claim if succeeds {
+    any gift in result.0.gifts { gift.giver < first_review }
+  }
+
+  claim if succeeds {
+    needs_reviews(pool, pool[..first_review], answer, max_words, result.1)
+  }
+
+  claim if fails :no_spelling_word { crowds_out(pool, pool[..first_review], answer, max_words) }
   claim if fails :lacks_letters(missing) { is_shortfall(missing, pool, answer) }
   claim if fails :needs_more_words { not can_supply(pool, answer, max_words) }
   claim if fails :needs_more_words | :search_too_long {
@@ -268,6 +368,7 @@ fn share_out(pool: [Word], first_review: Size, request: Request) -> (Shares, Siz
   }
 
   choice = found else fail Obstacle.needs_more_words
+  proof cover.chosen_by_word(pool, choice.chosen, answer, max_words)
   if first_review == 0 or choice.least_review >= request.max_words {
     fail Obstacle.no_spelling_word
   }
@@ -277,13 +378,23 @@ fn share_out(pool: [Word], first_review: Size, request: Request) -> (Shares, Siz
     fail Obstacle.search_too_long
   }
 
-  var shares = Shares(pool, request.answer, spelling_first(choice.chosen, first_review))
+  starters = spelling_first(choice.chosen, first_review)
+  prove every letter: Char {
+    stock(pool, choice.chosen, letter) <= stock(pool, starters, letter)
+  }
+
+  var shares = Shares(pool, request.answer, starters)
   shares.spread(request.max_words, first_review)
   (shares, choice.least_review)
 }
 
 // The first starter is sure of a letter, so that's a spelling word, even if none was chosen.
 fn spelling_first(chosen: [Size], first_review: Size) -> List<Size> {
+  require first_review >= 1
+  claim result.size >= 1 and result[0] < first_review
+  claim every word in chosen { result.has(word) }
+  claim result.size == max(chosen.size, reviews_in(chosen, first_review) + 1)
+
   var starters = chosen.filter(word => word < first_review)
   if starters.is_empty() { starters.push(0) }
   starters + chosen.filter(word => word >= first_review)

@@ -83,6 +83,11 @@ pub fn review_words(
   lexicon: Lexicon,
   answer: [Char],
 ) -> List<Word> {
+  claim result
+    == usable_words(review, lexicon.listed, answer).filter(word => not spelling_words.has(word))
+  claim every word in result { has_one_reading(word, lexicon.listed) and can_scramble(word) }
+  claim has_no_repeats(result)
+
   known = Set.of(spelling_words)
   screen(review, lexicon, answer).usable.filter(word => not known.has(word))
 }

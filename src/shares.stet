@@ -42,11 +42,21 @@ pub fn Shares.new(words: [Word], answer: [Char], starters: [Size]) -> Shares {
   proved require covers(words, starters, answer)
   claim result.words == words and result.letters() == answer
   claim result.word_count() <= starters.size
+  claim every gift in result.gifts { starters.has(gift.giver) }
+
+  // The first starter gives a letter, if it has any to give.
+  claim if starters.first() is some(first) and first < words.size {
+    if any letter in answer { words[first].has(letter) } { result.gives(first) }
+  }
+
   claim never panics
 
   var shares = Shares { words, gifts: [] }
   for done, letter in answer {
     invariant shares.words == words and shares.letters() == answer[..done]
+    invariant if starters.first() is some(first) and first < words.size {
+      if any given in answer[..done] { words[first].has(given) } { shares.gives(first) }
+    }
 
     proof one_has_spare(shares, starters, letter)
     giver = starters.first_where(word => shares.has_spare(word, letter)) else never
@@ -86,6 +96,7 @@ pub fn Shares.of(self, word: Size) -> List<Char> {
 // Returns the indexes of the words that supply any letter.
 fn Shares.contributors(self) -> List<Size> {
   claim result.size == @word_count() and every gift in @gifts { result.has(gift.giver) }
+  claim every word in result { @gives(word) }
 
   var found = List<Size>()
   for word in 0..@words.size {
@@ -105,12 +116,16 @@ pub fn Shares.spread(edit self, max_words: Int, first_review: Size) {
   require first_review <= @words.size
   claim @words == old @words and @letters() == (old self).letters()
   claim @word_count() <= max((old self).word_count(), max_words)
+  claim every gift in old @gifts { @gives(gift.giver) }
+  claim every gift in @gifts { gift.giver < first_review or (old self).gives(gift.giver) }
   claim never panics
 
   var members = @contributors()
   spec most = max(@word_count(), max_words)
   for word in 0..first_review {
     invariant members.size <= most and every gift in @gifts { members.has(gift.giver) }
+    invariant every member in members { member < first_review or (old self).gives(member) }
+    invariant every gift in old @gifts { @gives(gift.giver) }
 
     if members.size >= min(max_words, @gifts.size) { break }
     if @size_of(word) == 0 and @gain_letter(word) { members.push(word) }
@@ -120,9 +135,12 @@ pub fn Shares.spread(edit self, max_words: Int, first_review: Size) {
   members.sort()
   loop {
     invariant every gift in @gifts { members.has(gift.giver) }
+    invariant every gift in old @gifts { @gives(gift.giver) }
 
     var has_moved = false
     for word in members {
+      invariant every gift in old @gifts { @gives(gift.giver) }
+
       if @gain_letter(word) { has_moved = true }
     }
 
@@ -159,6 +177,7 @@ fn Shares.gain_letter(edit self, word: Size) -> Bool {
     (result and gift.giver == word) or any was in old @gifts { was.giver == gift.giver }
   }
 
+  claim every gift in old @gifts { @gives(gift.giver) }
   claim never panics
 
   trades = @trades_for(word) else return false
@@ -167,6 +186,13 @@ fn Shares.gain_letter(edit self, word: Size) -> Bool {
     invariant if step is some(last) {
       last < trades.size
         and every i in 0..=last { @can_give(trades[i].taker, @gifts[trades[i].slot].letter) }
+    }
+
+    // Each word that loses a letter has another, which it may have just gained.
+    invariant is_repaid(trades, old @gifts) and every gift in old @gifts { @gives(gift.giver) }
+    invariant if step is some(last) {
+      has_another(@gifts, trades[last].slot)
+        and every i in 0..=last { @gifts[trades[i].slot] == (old @gifts)[trades[i].slot] }
     }
 
     @gifts[trades[at].slot].giver = trades[at].taker
@@ -194,12 +220,29 @@ spec fn is_chained(trades: [Trade], gifts: [Gift]) -> Bool {
   }
 }
 
+// Each taker repays with a gift of its own.
+spec fn is_repaid(trades: [Trade], gifts: [Gift]) -> Bool {
+  every trade in trades {
+    if trade.repaid_by is some(earlier) {
+      earlier < trades.size and gifts.get(trades[earlier].slot)?.giver == trade.taker
+    }
+  }
+}
+
+// The word that gives the gift at `slot` gives another too.
+spec fn has_another(gifts: [Gift], slot: Int) -> Bool {
+  0 <= slot < gifts.size
+    and any other in 0..gifts.size { other != slot and gifts[other].giver == gifts[slot].giver }
+}
+
 // Returns trades whose last one takes a letter from a word that has at least two more than `word`.
 // Its chain is the augmenting path of bipartite matching, found breadth first.
 fn Shares.trades_for(self, word: Size) -> List<Trade>? {
   claim if result is some(trades) {
     not trades.is_empty()
       and is_chained(trades, @gifts)
+      and is_repaid(trades, @gifts)
+      and has_another(@gifts, trades[trades.size - 1].slot)
       and every trade in trades { @allows(trade, word) }
   }
 
@@ -212,12 +255,16 @@ fn Shares.trades_for(self, word: Size) -> List<Trade>? {
     invariant is_chained(trades, @gifts) and every trade in trades { @allows(trade, word) }
     invariant next <= trades.size and (if repaid_by is some(earlier) { earlier < trades.size })
     invariant taker == word or any gift in @gifts { gift.giver == taker }
+    invariant is_repaid(trades, @gifts)
+    invariant if repaid_by is some(earlier) { @gifts[trades[earlier].slot].giver == taker }
 
     // A taker is offered every copy of a letter, unless an earlier taker was.
     known = reached.size
     spec before = trades.size
     for slot, gift in @gifts {
       invariant is_chained(trades, @gifts) and every trade in trades { @allows(trade, word) }
+      invariant is_repaid(trades, @gifts)
+      invariant if repaid_by is some(earlier) { @gifts[trades[earlier].slot].giver == taker }
       invariant every trade in trades { reached.has(@gifts[trade.slot].letter) }
       invariant every j in 0..before { reached[..known].has(@gifts[trades[j].slot].letter) }
 
@@ -234,6 +281,7 @@ fn Shares.trades_for(self, word: Size) -> List<Trade>? {
     next += 1
   }
 
+  prove @gifts.without(trades[next].slot).count(gift => gift.giver == taker) >= 1
   trades.truncate(next + 1)
   trades
 }

@@ -15,10 +15,25 @@ spec fn is_cover(offers: [Offer], chosen: [Size], needed: [Char], room: Room) ->
     and meets(offers, chosen, needed)
 }
 
+spec fn reviews_among(offers: [Offer], first_review: Int) -> Int {
+  offers.count(offer => offer.word >= first_review)
+}
+
+// `fewer` has no more offers than `more`, and no more review words.
+spec fn has_no_more(fewer: [Offer], more: [Offer], room: Room) -> Bool {
+  fewer.size <= more.size
+    and reviews_among(fewer, room.first_review) <= reviews_among(more, room.first_review)
+}
+
 // There's room for every offer at once.
 spec fn is_ample(room: Room, offers: [Offer]) -> Bool {
-  offers.size <= room.words
-    and offers.count(offer => offer.word >= room.first_review) <= room.review_words
+  offers.size <= room.words and reviews_among(offers, room.first_review) <= room.review_words
+}
+
+spec fn has_room_for_each(room: Room, offers: [Offer]) -> Bool {
+  room.words >= 1 and every offer in offers {
+    if offer.word >= room.first_review { room.review_words >= 1 }
+  }
 }
 
 // Wherever `offer` would fit, `tried` would too, and would give as much.
@@ -138,6 +153,67 @@ proof fn picks_are_large_enough(offers: [Offer], chosen: [Size], needed: [Char],
   }
 }
 
+// Some of the offers have no more letters than as many of the largest.
+proof fn no_more_than_largest(offers: [Offer], chosen: [Size], count: Int) {
+  require is_largest_first(offers), 0 <= count <= offers.size
+  claim picked_size(offers[..count], chosen)
+    <= offers[..picks(offers[..count], chosen)].sum(offer => offer.letters.size)
+
+  if count > 0 { no_more_than_largest(offers, chosen, count - 1) }
+}
+
+// Each chosen offer is a different one of the chosen words.
+proof fn few_review_picks(reviews: [Offer], chosen: [Size], room: Room) {
+  require is_distinct(reviews), every offer in reviews { offer.word >= room.first_review }
+  claim picks(reviews, chosen) <= reviews_in(chosen, room.first_review)
+
+  pigeonhole(
+    reviews.filter(offer => chosen.has(offer.word)),
+    offer => offer.word,
+    chosen.filter(word => word >= room.first_review),
+  )
+}
+
+// A review word in a cover leaves no more of `short` than the other review words can give.
+proof fn reviews_give_enough(
+  offers: [Offer],
+  helpers: [Offer],
+  chosen: List<Size>,
+  needed: [Char],
+  short: [Char],
+  room: Room,
+) {
+  spec reviews = offers.filter(offer => offer.word >= room.first_review)
+  spec spelling = offers.filter(offer => not (offer.word >= room.first_review))
+
+  require is_distinct(offers), is_cover(offers, chosen, needed, room), room.review_words >= 1
+  require is_largest_first(helpers), gives_as_much(helpers, reviews, short)
+  require every letter: Char {
+    short.count_of(letter) == max(
+      needed.count_of(letter) - spelling.flat_map(offer => offer.letters).count_of(letter),
+      0,
+    )
+  }
+
+  spec from_others =
+    helpers[..min(room.review_words - 1, helpers.size)].sum(offer => offer.letters.size)
+  claim every offer in reviews {
+    if chosen.has(offer.word) { lacking(short, offer.letters).size <= from_others }
+  }
+
+  all_letters(spelling)
+  prove meets(reviews, chosen, short)
+  few_review_picks(reviews, chosen, room)
+  prove every at in 0..reviews.size {
+    if chosen.has(reviews[at].word) { lacking(short, reviews[at].letters).size <= from_others }
+  } by {
+    others = chosen.filter(word => word != reviews[at].word)
+    without_one(reviews, at, chosen, others, room)
+    no_longer_if_it_fits(lacking(short, reviews[at].letters), picked_letters(helpers, others))
+    no_more_than_largest(helpers, others, helpers.size)
+  }
+}
+
 // If the rest can't finish what the offer at `at` starts, then no cover has that offer, or one that
 // has only some of its letters.
 proof fn dead_end(
@@ -149,6 +225,7 @@ proof fn dead_end(
   room: Room,
 ) {
   require is_distinct(offers), 0 <= at < offers.size, is_cover(offers, chosen, needed, room)
+  require has_room_for_each(room, offers)
   require every letter: Char {
     left.count_of(letter) == max(needed.count_of(letter) - offers[at].letters.count_of(letter), 0)
   }
@@ -162,8 +239,14 @@ proof fn dead_end(
   rest = offers.without(at)
 
   // If the cover had the offer that was tried, its other offers would have finished the job.
-  prove not is_cover(rest, chosen, left, room.after(offers[at].word))
-  prove not chosen.has(offers[at].word)
+  prove not chosen.has(offers[at].word) by {
+    if chosen.has(offers[at].word) {
+      others = chosen.filter(word => word != offers[at].word)
+      without_one(offers, at, chosen, others, room)
+      prove not is_cover(rest, others, left, room.after(offers[at].word))
+    }
+  }
+
   prove is_cover(rest, chosen, needed, room)
 
   // So would they if it had a lesser offer, since the tried one can stand in for that.
@@ -171,7 +254,7 @@ proof fn dead_end(
     if chosen.has(rest[i].word) { not is_lesser(rest[i], offers[at], room) }
   } by {
     fewer = chosen.filter(word => word != rest[i].word)
-    without_one(rest, i, chosen, fewer)
+    without_one(rest, i, chosen, fewer, room)
     prove not is_cover(rest, fewer, left, room.after(offers[at].word))
   }
 }
@@ -186,6 +269,7 @@ proof fn after_dead_end(
   room: Room,
 ) {
   require is_distinct(offers), is_largest_first(offers), 0 <= at < offers.size
+  require has_room_for_each(room, offers)
   require every letter: Char {
     left.count_of(letter) == max(needed.count_of(letter) - offers[at].letters.count_of(letter), 0)
   }
@@ -193,6 +277,7 @@ proof fn after_dead_end(
   require not has_cover(offers.without(at), left, room.after(offers[at].word))
   require kept == offers.without(at).filter(offer => not is_lesser(offer, offers[at], room))
   claim is_distinct(kept) and is_largest_first(kept) and has_same_covers(kept, offers, needed, room)
+  claim has_no_more(kept, offers, room)
 
   prove every chosen: List<Size> {
     if is_cover(offers, chosen, needed, room) { is_cover(kept, chosen, needed, room) }
@@ -201,10 +286,12 @@ proof fn after_dead_end(
   }
 }
 
-proof fn without_one(offers: [Offer], at: Int, chosen: [Size], fewer: [Size]) {
+proof fn without_one(offers: [Offer], at: Int, chosen: [Size], fewer: [Size], room: Room) {
   require is_distinct(offers), 0 <= at < offers.size, chosen.has(offers[at].word)
   require fewer == chosen.filter(word => word != offers[at].word)
   claim picks(offers, fewer) == picks(offers, chosen) - 1
+  claim reviews_in(fewer, room.first_review) + Int(offers[at].word >= room.first_review)
+    <= reviews_in(chosen, room.first_review)
   claim every letter: Char {
     offered(offers, fewer, letter)
       == offered(offers, chosen, letter) - offers[at].letters.count_of(letter)
@@ -226,7 +313,7 @@ proof fn all_letters(offers: [Offer]) {
 
 // With room for every offer, whichever is tried first leads to a cover.
 proof fn no_dead_end(offers: [Offer], at: Int, needed: [Char], left: [Char], room: Room) {
-  require 0 <= at < offers.size
+  require 0 <= at < offers.size, has_room_for_each(room, offers)
   require every letter: Char {
     left.count_of(letter) == max(needed.count_of(letter) - offers[at].letters.count_of(letter), 0)
   }
@@ -234,6 +321,11 @@ proof fn no_dead_end(offers: [Offer], at: Int, needed: [Char], left: [Char], roo
   claim if is_ample(room, offers) and has_cover(offers, needed, room) {
     has_cover(offers.without(at), left, room.after(offers[at].word))
   }
+
+  needs_all_letters(offers, needed, room)
+  all_letters(offers)
+  all_letters(offers.without(at))
+  choose_all(offers.without(at), left, room.after(offers[at].word))
 }
 
 proof fn choose_all(offers: List<Offer>, needed: [Char], room: Room) {
@@ -283,15 +375,34 @@ proof fn stock_of_choice(choice: [Word], words: List<Word>, letter: Char) {
   }
 }
 
-// The search chooses indexes, and its callers' claims are about choosing words.
-pub proof fn chosen_by_index(words: List<Word>, answer: [Char], max_words: Int) {
-  claim if can_supply(words, answer, max_words) {
-    any chosen: List<Size> { chosen.size <= max_words and covers(words, chosen, answer) }
+proof fn reviews_of_choice(choice: [Word], words: List<Word>, first_review: Size) {
+  require first_review <= words.size
+  claim reviews_in(indexes_of(choice, words), first_review)
+    <= choice.count(word => not words[..first_review].has(word))
+
+  if choice.size > 0 {
+    reviews_of_choice(choice[..choice.size - 1], words, first_review)
   }
+}
+
+spec fn solves(words: [Word], chosen: [Size], answer: [Char], room: Room) -> Bool {
+  chosen.size <= room.words
+    and reviews_in(chosen, room.first_review) <= room.review_words
+    and covers(words, chosen, answer)
+}
+
+// The search chooses indexes, and its callers' claims are about choosing words.
+proof fn chosen_by_index(words: List<Word>, answer: [Char], room: Room) {
+  require room.first_review <= words.size
+
+  spec spelling = words[..room.first_review]
+  claim needs_reviews(words, spelling, answer, room.words, room.review_words + 1)
+    or any chosen: List<Size> { solves(words, chosen, answer, room) }
 
   prove every choice: List<Word> {
-    if is_choice(choice, words, answer, max_words) {
-      any chosen: List<Size> { chosen.size <= max_words and covers(words, chosen, answer) }
+    if is_choice(choice, words, answer, room.words)
+        and choice.count(word => not spelling.has(word)) <= room.review_words {
+      any chosen: List<Size> { solves(words, chosen, answer, room) }
     }
   } by {
     prove every letter: Char {
@@ -299,5 +410,31 @@ pub proof fn chosen_by_index(words: List<Word>, answer: [Char], max_words: Int) 
     } by {
       stock_of_choice(choice, words, letter)
     }
+
+    reviews_of_choice(choice, words, room.first_review)
+    prove solves(words, indexes_of(choice, words), answer, room)
   }
+}
+
+// Returns the chosen words among the first `count`.
+spec fn words_at(words: [Word], chosen: [Size], count: Int) -> [Word] {
+  require 0 <= count <= words.size, has_no_repeats(words)
+  claim result.size == range_list(0, count).count(i => any at in chosen { at == i })
+  claim has_no_repeats(result) and every word in result { words[..count].has(word) }
+  claim every letter: Char {
+    total_of(result, letter) == stock(words[..count], chosen, letter)
+  }
+
+  if count == 0 { return [] }
+  earlier = words_at(words, chosen, count - 1)
+  if any at in chosen { at == count - 1 } { earlier + [words[count - 1]] } else { earlier }
+}
+
+// The words at a cover's indexes are a choice.
+pub proof fn chosen_by_word(words: [Word], chosen: [Size], answer: [Char], max_words: Int) {
+  require has_no_repeats(words), covers(words, chosen, answer), chosen.size <= max_words
+  claim can_supply(words, answer, max_words)
+
+  few_indexes(chosen, words.size)
+  prove is_choice(words_at(words, chosen, words.size), words, answer, max_words)
 }

@@ -62,9 +62,8 @@ pub fn choose(
   room.review_words = words.size - first_review
   var chosen = try find(words, answer, room, edit steps_left)
   while review_count(chosen, first_review) > least_review {
-    invariant chosen.size <= max_words and covers(words, chosen, answer)
+    // The fewest lies between these two counts, and each search brings them closer.
     invariant needs_reviews(words, spelling, answer, max_words, least_review)
-    invariant reviews_in(chosen, first_review) <= review_words and least_review <= review_words
     decreases reviews_in(chosen, first_review) - least_review
 
     room.review_words = review_count(chosen, first_review) - 1

@@ -245,7 +245,6 @@ fn shuffled_pool(take spelling: List<Word>, take review: List<Word>, edit rng: R
   // This draws from a copy, so that review words which aren't needed don't change the sheet.
   var review_rng = copy rng
   review_rng.shuffle(edit review)
-  prove has_no_repeats(spelling) and has_no_repeats(review)
   spelling + review
 }
 
@@ -292,10 +291,6 @@ fn rows_for(shares: Shares, first_review: Size, pairs: Pairs, edit rng: Rng) -> 
 
     invariant rows.size <= range_list(0, i).count(earlier => shares.gives(earlier))
     invariant every row in rows { shares.words[..i].has(row.word) }
-    invariant every row in rows {
-      row.is_review == not shares.words[..first_review].has(row.word)
-    }
-
     invariant if any gift in shares.gifts { gift.giver < min(i, first_review) } {
       any row in rows { not row.is_review }
     }

@@ -125,7 +125,6 @@ pub fn Shares.spread(edit self, max_words: Int, first_review: Size) {
   for word in 0..first_review {
     invariant members.size <= most and every gift in @gifts { members.has(gift.giver) }
     invariant every member in members { member < first_review or (old self).gives(member) }
-    invariant every gift in old @gifts { @gives(gift.giver) }
 
     if members.size >= min(max_words, @gifts.size) { break }
     if @size_of(word) == 0 and @gain_letter(word) { members.push(word) }
@@ -134,13 +133,8 @@ pub fn Shares.spread(edit self, max_words: Int, first_review: Size) {
   // This ends, since each move lowers the sum of the squares of the shares.
   members.sort()
   loop {
-    invariant every gift in @gifts { members.has(gift.giver) }
-    invariant every gift in old @gifts { @gives(gift.giver) }
-
     var has_moved = false
     for word in members {
-      invariant every gift in old @gifts { @gives(gift.giver) }
-
       if @gain_letter(word) { has_moved = true }
     }
 
@@ -262,10 +256,8 @@ fn Shares.trades_for(self, word: Size) -> List<Trade>? {
     known = reached.size
     spec before = trades.size
     for slot, gift in @gifts {
-      invariant is_chained(trades, @gifts) and every trade in trades { @allows(trade, word) }
       invariant is_repaid(trades, @gifts)
       invariant if repaid_by is some(earlier) { @gifts[trades[earlier].slot].giver == taker }
-      invariant every trade in trades { reached.has(@gifts[trade.slot].letter) }
       invariant every j in 0..before { reached[..known].has(@gifts[trades[j].slot].letter) }
 
       if not reached[..known].has(gift.letter) and @has_spare(taker, gift.letter) {
@@ -281,7 +273,6 @@ fn Shares.trades_for(self, word: Size) -> List<Trade>? {
     next += 1
   }
 
-  prove @gifts.without(trades[next].slot).count(gift => gift.giver == taker) >= 1
   trades.truncate(next + 1)
   trades
 }

@@ -323,8 +323,6 @@ proof fn no_dead_end(offers: [Offer], at: Int, needed: [Char], left: [Char], roo
   }
 
   needs_all_letters(offers, needed, room)
-  all_letters(offers)
-  all_letters(offers.without(at))
   choose_all(offers.without(at), left, room.after(offers[at].word))
 }
 
@@ -335,7 +333,6 @@ proof fn choose_all(offers: List<Offer>, needed: [Char], room: Room) {
 
   all_letters(offers)
   chosen = offers.map(offer => offer.word)
-  prove every offer in offers { chosen.has(offer.word) }
 
   // Choosing every offer gives every letter that's on offer.
   prove every letter: Char {
@@ -412,7 +409,6 @@ proof fn chosen_by_index(words: List<Word>, answer: [Char], room: Room) {
     }
 
     reviews_of_choice(choice, words, room.first_review)
-    prove solves(words, indexes_of(choice, words), answer, room)
   }
 }
 

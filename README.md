@@ -19,10 +19,27 @@ that it can't use and why:
     KNUPPIM  P(U)(M)PKIN
     FAIGERF  (G)I(R)(A)FFE
 
-- Without `--max-words`, it uses as many words as can each give the answer a letter.
+A week's list seldom has all of an answer's letters. `--review` takes a list of words that the class
+already knows, and uses as few of them as it can. Each is starred, here and on the sheet:
+
+    tmp/main --words samples/spelling.txt --review samples/review.txt \
+      --dictionary samples/dictionary.txt \
+      --riddle 'What do you call a bear caught in the rain?' --answer 'A drizzly bear!' \
+      --max-words 5 --out out/rain
+
+    BARIRLY  LI(B)(R)AR(Y)
+    GLIVEAL  V(I)LL(A)G(E)
+    NOBOLAL  B(A)L(L)OON
+    ZELUPZ   PU(Z)(Z)LE *
+    HENTRUD  THUN(D)E(R)
+
+- Without `--max-words`, it uses as many spelling words as can each give the answer a letter. With
+  it, both kinds count, and a sheet always has a spelling word.
 - With hundreds of spelling words and a long answer, a very low `--max-words` is a hard search. It
   gives up after `--max-steps` (50 million by default, or about 5 to 20 seconds) and says so. Raise
   either option. Without `--max-words`, it never gives up.
+- The same steps pay for finding the fewest review words. If they run out once it has a puzzle, it
+  makes that sheet, and says that there may be one with fewer.
 - Boxes run from left to right, so it refuses an answer that has a letter of the Hebrew, Arabic,
   Syriac, Thaana, N'Ko or Adlam script. The title, the riddle and the lists may have any script.
 - A word with vowel signs, as in Hindi, is left out. A long riddle without spaces, as in Chinese,
@@ -30,10 +47,12 @@ that it can't use and why:
 - Keeping rude fragments out of scrambles is a best effort, from a short list that you can't add to.
   Read a sheet before you hand it out.
 - `--seed N` gives another sheet, and `--title TEXT` changes the heading.
-- The lists are UTF-8 text. In the spelling list, an entry ends at the end of a line, or at a comma,
-  a semicolon or a tab. An entry of several words, such as `ice cream` or `Week 3`, is left out with
-  a message. So is `a) cat`, since only numbering without letters is ignored.
-- A heading of one word is read as a spelling word. And if just one entry has any letters, spaces
+- The lists are UTF-8 text. In the spelling and review lists, an entry ends at the end of a line, or
+  at a comma, a semicolon or a tab. An entry of several words, such as `ice cream` or `Week 3`, is
+  left out. So is `a) cat`, since only numbering without letters is ignored.
+- Each spelling entry that's left out gets a message. A review entry gets one only if the run fails
+  for lack of a letter that it has.
+- A heading of one word is read as a word of its list. And if just one entry has any letters, spaces
   separate its words, so that a list can be typed on one line.
 - Spaces always separate the dictionary's words. The sample dictionary has only about 1,200 words.
   It knows only the anagrams that you list, so use a full one for a class.

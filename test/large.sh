@@ -46,3 +46,11 @@ for phrases in pairs phrase; do
   test "$(awk '{ print $2 }' out | tr -d '()')" = JIGSAW
   test "$(grep -c 'it is more than one word$' err)" -eq "$(sort -u "$phrases" | wc -l)"
 done
+
+# As a review list, they fill in for a week's one word.
+echo jigsaw > spelling
+"$PROGRAM" -w spelling --review list -d spelling -r 'What?' -a 'Jigs and reels' -o sheet > out 2> err
+test "$(grep -o '(.)' out | tr -d '()' | sort | tr -d '\n')" = ADEEGIJLNRSS
+test "$(wc -l < out)" = 2
+test "$(grep -c ' \*$' out)" = 1
+test ! -s err

@@ -17,3 +17,10 @@ test "$(grep -c '<circle' sheet/key.svg)" = 20
   -t '</svg>' -r "$(printf 'Is "1 < 2" & \001 ]]>?')" -a '<b>&' > out 2> err
 python3 -c 'import sys, xml.dom.minidom as dom; [dom.parse(f) for f in sys.argv[1:]]' \
   sheet/*.svg odd/*.svg
+
+# README.md's second example. The spelling words have no Z, and PUZZLE has both that it needs.
+"$PROGRAM" -w "$samples/spelling.txt" --review "$samples/review.txt" -d "$samples/dictionary.txt" \
+  -r 'What do you call a bear caught in the rain?' -a 'A drizzly bear!' -n 5 -o rain > out 2> err
+test "$(grep -o '(.)' out | tr -d '()' | sort | tr -d '\n')" = AABDEILRRYZZ
+test "$(grep ' \*$' out | awk '{ print $2 }' | tr -d '()')" = PUZZLE
+test "$(cat rain/worksheet.svg rain/key.svg | grep -c '>\*[1-5]\.<')" = 2

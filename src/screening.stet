@@ -88,6 +88,8 @@ pub fn review_words(
   claim every word in result { has_one_reading(word, lexicon.listed) and can_scramble(word) }
   claim has_no_repeats(result)
 
+  if review.is_empty() { return [] }  // This saves copying the spelling words.
+
   known = Set.of(spelling_words)
   screen(review, lexicon, answer).usable.filter(word => not known.has(word))
 }

@@ -66,19 +66,26 @@ they were read, and stop at the finished puzzle, before it's drawn or printed.
 
 **Proved** of every puzzle that's made:
 - The circled letters are exactly the answer's, including repeats.
-- Each word was read from the spelling list as a word of only letters, and not as a phrase. It
-  appears once, and has a circled letter.
-- No word in it has another anagram in either list.
-- Each scramble has exactly its word's letters, and isn't a word in either list.
+- Each word was read from the spelling list or the review list as a word of only letters, and not as
+  a phrase. It appears once, and has a circled letter.
+- Exactly the words that weren't read that way from the spelling list are marked as review words,
+  and at least one word isn't.
+- Unless it's marked as not settled, no choice of usable words within `--max-words` supplies the
+  answer with fewer review words.
+- No word in it has another anagram in any of the three lists.
+- Each scramble has exactly its word's letters, and isn't a word in any of them.
 - It has at most `--max-words` words.
 
-**Proved** of every refusal. A spelling word is usable if it isn't a phrase, and has only letters,
-more than one order of them, no anagram in either list, and a letter of the answer.
+**Proved** of every refusal. A spelling or review word is usable if it isn't a phrase, and has only
+letters, more than one order of them, no anagram in any list, and a letter of the answer. A word in
+both lists counts once.
 - If it says that letters are lacking, they are. It names each one as often as all the usable words
   together fall short.
 - If it says that so few words can't supply the answer, no choice of that many usable words can.
 - It only says that, or gives up, if the usable words do have all the letters and `--max-words`
   leaves no room for some of them.
+- If it says that the sheet would have none of the spelling words, some choice of usable words
+  within `--max-words` supplies the answer, and no such choice has a spelling word.
 
 **Proved** too: choosing, circling and scrambling the words can't crash, short of running out of
 memory or stack. None of these rules rests on a check at run time.
@@ -87,15 +94,19 @@ memory or stack. None of these rules rests on a check at run time.
 - Reading the options, the lists and the answer, which includes deciding what's a letter, where a
   word or an entry ends, what's a phrase and which words it has, and wording what's printed.
 - That a right-to-left answer is refused.
+- Which left-out entries are reported, and that the puzzle's marks become its stars and the message
+  about fewer review words.
 - Drawing. The tests read the saved pages back, and compare them with the printed puzzle and the
   answer. The worksheet's boxes are empty, and the key is the same page filled in.
 - That nothing overlaps or runs off the page, with up to 200 words, words of 200 letters, and long
   riddles and answers. Text is measured as bold Arial or Helvetica, and other fonts may be wider.
-- That a puzzle has as many words as possible, and shares the circles as evenly as possible. Both
-  are compared with a search of all puzzles, on small lists.
+- That a puzzle has as many spelling words as possible, and shares the circles as evenly as
+  possible. Both are compared with a search of all puzzles, on small lists.
 - That learning letter pairs doesn't crash, and that sharing out the circles comes to an end.
 - That scrambles are sayable, break up the word, and avoid a short list of rude English fragments.
-- That `--seed` chooses the sheet, and that the search gives up at `--max-steps` and no sooner.
+- That `--seed` chooses the sheet, and between equally few review words.
+- That the search gives up, or leaves the fewest review words unsettled, at `--max-steps` and no
+  sooner. The default settles ordinary riddles with 600 review words, usually within a second.
 - That a failed save never leaves a worksheet beside another puzzle's key.
 - Size: the scripts run 500,000 words, which take a second or two, and hard searches among 13,000.
   There, finding four words for "The quick brown fox jumps over the lazy dog" takes about 3 seconds.

@@ -1,5 +1,10 @@
 # Notes
 
+## Open question
+Is it all right that words such as GO, EGG and ZOO get no hint? `--hint` was asked to keep each
+word's first letter in place, but then their only order is the word itself, which rule 4 forbids.
+Rule 12 forbids leaving them out. So they keep their plain scramble, with no underline.
+
 ## Rules that must always hold
 1. The circled letters are exactly the letters of the riddle's answer, including repeats.
 2. Every word on the sheet is from my spelling list or my review list, is there once, and has a
@@ -16,6 +21,10 @@
    the file's only entry.
 10. A sheet has no more review words than it needs, or I'm told that this wasn't settled.
 11. A sheet has at least one spelling word.
+12. A hinted sheet has the same words, order, circles and stars as the plain sheet from the same
+    lists, options and seed.
+13. Without `--hint`, nothing that's printed or saved has any trace of hints.
+14. An underlined letter is in its place.
 
 ## Other rules
 - Case doesn't matter, and everything is shown in capitals. An accented letter is its own letter, so
@@ -60,6 +69,10 @@
   still spell it, as when the answer is the sheet's only word.
 - Letter pairs are learned from the dictionary alone. Runs of three vowels or consonants are avoided
   too, where the vowels are A, E, I, O, U and Y, with or without accents.
+- With `--hint`, a scramble begins with its word's first letter, unless all the word's other letters
+  are the same. There's no message about such a word.
+- The instructions of a hinted sheet explain the underline, even if no word could have one.
+- A hint is kept even if every order that it leaves has a rude fragment, as with CMU.
 - The same lists, options and seed always give the same sheet.
 - A sheet is always one US Letter page, and shrinks its boxes to fit.
 - A run replaces the worksheet and key in its folder. If there's no puzzle, it leaves them alone. If

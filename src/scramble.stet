@@ -29,25 +29,29 @@ const starting_temperature = 4.0
 
 pub fn can_scramble(word: [Char]) -> Bool { word.any(letter => letter != word[0]) }
 
-// Returns the best order of the word's letters that it finds, which is never the word itself.
-pub fn scramble(word: [Char], pairs: Pairs, edit rng: Rng) -> Word {
-  require can_scramble(word)
+// Returns the best order of the word's letters that it finds, which is never the word itself. The
+// first `kept` letters stay in place.
+pub fn scramble(word: [Char], pairs: Pairs, edit rng: Rng, kept: Size = 0) -> Word {
+  require kept < word.size and can_scramble(word[kept..])
   claim is_permutation(result, word)
   claim result != word
+  claim result[..kept] == word[..kept]
 
   judge = Judge(word, pairs)
+  movable = word[kept..]
+  unlike = movable.find_where(letter => letter != movable[0]) else panic("the letters differ")
   var best = copy word
-  best.swap(0, word.find_where(letter => letter != word[0]) else panic("the letters differ"))
+  best.swap(kept, kept + unlike)
   var best_cost = judge.cost(best)
 
   swaps = swaps_per_letter * word.size
   for _ in 0..restarts {
     var order = copy word
-    rng.shuffle(edit order)
+    rng.shuffle(edit order[kept..])
     var cost = judge.cost(order)
     for swaps_left in reverse 0..swaps {
-      i = rng.below(order.size)
-      j = rng.below(order.size)
+      i = kept + rng.below(movable.size)
+      j = kept + rng.below(movable.size)
       order.swap(i, j)
       new_cost = judge.cost(order)
       if new_cost < best_cost and order != word {

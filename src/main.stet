@@ -2,6 +2,7 @@
 import cli
 import io
 import system
+import ./hints
 import ./puzzle { Request, Row, WordCount }
 import ./report
 import ./screening { LeftOut }
@@ -21,6 +22,7 @@ data Options {
   // limit the search for a tight --max-words, or few review words
   max_steps: StepCount = 50_000_000,
   seed: Int = 1,  // another number gives another sheet
+  hint: Bool,     // begin each scramble with its word's first letter
 }
 
 Options is cli.Cli {
@@ -33,7 +35,8 @@ Options is cli.Cli {
   title as "-t --title TEXT",
   max_words as "-n --max-words N",
   max_steps as "--max-steps N",
-  seed as "-s --seed N"
+  seed as "-s --seed N",
+  hint as "--hint"
 }
 
 type Riddle = Text where not it.is_blank(), "is blank"
@@ -92,7 +95,7 @@ fn make_rows(options: Options) -> List<Row> {
     seed: options.seed,
   }
 
-  made = puzzle.make(request) catch refusal {
+  made = (if options.hint { hints.make(request) } else { puzzle.make(request) }) catch refusal {
     print_left_out(refusal.left_out)
     fail Failure { trouble: :no_puzzle, message: report.explain(refusal.obstacle) }
   }

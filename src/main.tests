@@ -100,10 +100,15 @@ test "a word with an apostrophe is left out, and rules out its anagrams" with sc
   })
 }
 
-fn run_on(spelling: Str, answer: Str, dictionary: Str = "zebra\n") -> CommandResult {
+fn run_on(
+  spelling: Str,
+  answer: Str,
+  dictionary: Str = "zebra\n",
+  options: Str = "",
+) -> CommandResult {
   write_file("words", spelling)
   write_file("dict", dictionary)
-  run_with("-a '{answer}'")
+  run_with("-a '{answer}' {options}")
 }
 
 fn phrase_note(phrase: Str) -> Text { "left out {phrase}: it is more than one word\n" }
@@ -308,6 +313,49 @@ test "it says when the steps ran out before the fewest review words were settled
   })
 }
 
+test "with --hint, each scramble begins with its word's first letter" with scenarios {
+  with_tool(() => {
+    (spelling, answer, options, stdout) = each(
+      ("cat\n", "Cat!", "", "CTA  (C)(A)(T)\n"),
+      ("cat\ndog\n", "Cat, dog", "-s 7", "DGO  (D)(O)(G)\nCTA  (C)(A)(T)\n"),
+      ("eel\n", "L", "", "ELE  EE(L)\n"),
+      ("été\n", "T", "", "ÉÉT  É(T)É\n"),
+    )
+    expect run_on(spelling, answer, options: "--hint {options}") == CommandResult { stdout }
+    expect run_on("cub\ncat\ntoy\n", "At", options: "--hint -n 1") == CommandResult {
+      stdout: "CTA  C(A)(T)\n",
+      stderr: "left out CUB: it has none of the answer's letters\n",
+    }
+  })
+}
+
+test "a review word gets a hint too" with scenarios {
+  with_tool(() => {
+    expect run_reviewing("cat\n", "pig\n", "Cat, pig", "--hint")
+      == CommandResult { stdout: "PGI  (P)(I)(G) *\nCTA  (C)(A)(T)\n" }
+  })
+}
+
+test "--hint doesn't change what's left out or refused" with scenarios {
+  with_tool(() => {
+    expect run_on("cat\n", "Cup", options: "--hint") == no_puzzle("", "P, U")
+    expect saved() == (none, none)
+    expect run_on("cat\npit\n", "It", "act\nzebra\n", "--hint") == CommandResult {
+      stdout: "PTI  P(I)(T)\n",
+      stderr: "left out CAT: its letters also spell ACT\n",
+    }
+  })
+}
+
+test "a word that a hint would spell out keeps its plain scramble" (seed: u8) with scenarios {
+  with_tool(() => {
+    word = each("go", "egg", "zoo", "brrr")
+    plain = run_on(word, word, options: "-s {seed}")
+    expect plain.exit_code == 0
+    expect run_on(word, word, options: "-s {seed} --hint") == plain
+  })
+}
+
 fn expect_refusal(result: CommandResult, message: Str) {
   expect result.exit_code == 2 and result.stdout == ""
   expect result.stderr.contains(message)
@@ -317,6 +365,7 @@ test "it refuses bad options and lists" with scenarios {
   with_tool(() => {
     expect_refusal(run_with("-a '42!'"), "--answer: has no letters")
     expect_refusal(run_with("-a fun -n 0"), "--max-words: must be at least 1")
+    expect_refusal(run_with("-a fun --hint=2"), "--hint")
     expect_refusal(run_with("-a fun --max-steps=-1"), "--max-steps: can't be negative")
     expect_refusal(
       run_command("-w x -d dict -r Who -a fun -o out"),
@@ -452,6 +501,30 @@ test "a review list that isn't needed doesn't change the sheet" (seed: u8) with 
     alone = (run_with(options), saved())
     expect alone.0.exit_code == 0
     expect (run_with("{options} --review review"), saved()) == alone
+  })
+}
+
+const sample_review: [u8] = embed "../samples/review.txt"
+
+// Returns the printed words, with their circles and stars, and without their scrambles.
+fn solutions(result: CommandResult) -> List<Text> {
+  result.stdout.lines().map(line => line.words().list()[1..].join(" "))
+}
+
+test "a hinted sheet has the plain one's words, order, circles and stars" (seed: u8)
+    with scenarios {
+  with_samples(() => {
+    write_file("review", sample_review)
+    riddle = each("-a 'A gummy bear!'", "-a 'A drizzly bear!' --review review -n 5")
+    plain = run_with("{riddle} -s {seed}")
+    hinted = run_with("{riddle} -s {seed} --hint")
+    expect plain.exit_code == 0 and hinted == CommandResult { ..plain, stdout: hinted.stdout }
+    expect solutions(hinted) == solutions(plain)
+    for i, line in hinted.stdout.lines() {
+      expect line[0] == solutions(plain)[i].trim_prefix("(")[0]
+    }
+
+    expect run_with("{riddle} -s {seed} --hint") == hinted
   })
 }
 

@@ -117,7 +117,14 @@ fn save(sheet: Sheet, folder: Path) {
 
 fn run(options: Options) {
   rows = make_rows(options)
-  sheet = Sheet { title: options.title, riddle: options.riddle, answer: options.answer, rows }
+  sheet = Sheet {
+    title: options.title,
+    riddle: options.riddle,
+    answer: options.answer,
+    rows,
+    is_hinted: options.hint,
+  }
+
   {
     save(sheet, options.out.path())
     io.write_stdout(report.summary(sheet.rows))

@@ -564,6 +564,21 @@ test "the saved pages, read back, show the printed puzzle and the answer" (seed:
   })
 }
 
+test "the hinted pages show the printed scrambles, with their first letters underlined" (seed: u8)
+    with scenarios {
+  with_samples(() => {
+    result = run_with("-a 'A gummy bear!' -s {seed} --hint")
+    printed = result.stdout.lines().map(line => line.words().list())
+    (some(worksheet_svg), some(key_svg)) = saved() else panic("both are saved")
+    (worksheet, key) = (read_page(worksheet_svg), read_page(key_svg))
+
+    worksheet.expect_tidy()
+    key.expect_tidy()
+    expect key.rows() == printed.map(row => "[{row[0][..1]}]{row[0][1..]} {row[1]}")
+    expect worksheet.rows() == printed.map(row => "[{row[0][..1]}]{row[0][1..]} {blanked(row[1])}")
+  })
+}
+
 test "it exits with 3 if it can't save" with scenarios {
   with_tool(() => {
     write_file("out", "a file is in the way")

@@ -19,6 +19,8 @@ fn Area.overlaps(self, other: Area) -> Bool {
 }
 
 pub data LetterBox { area: Area, is_circled: Bool = false, letter: Text = "" }
+
+// In `text`, whatever is underlined is in brackets, as in "[C]TA".
 pub data Label { area: Area, text: Text, is_scramble: Bool }
 
 pub data Page {
@@ -35,11 +37,18 @@ fn Frame.area(self, left: F64, top: F64, width: F64, height: F64) -> Area {
   Area { left: x, top: y, right: x + width * @scale, bottom: y + height * @scale }
 }
 
+// These stand for an underline's tags while a page is read. XML can't hold either one.
+const underline_start = "\u{2}"
+const underline_end = "\u{3}"
+
 // Fails the test at an element that it doesn't know, or a circle or a letter that's outside its
 // box.
 pub fn read_page(svg: Str) -> Page {
   var page = Page {}, frames: List<Frame> = [Frame { x: 0.0, y: 0.0, scale: 1.0 }]
-  for piece in svg.split('<').list()[1..] {
+  marked = svg
+    .replace("<tspan text-decoration='underline'>", underline_start)
+    .replace("</tspan>", underline_end)
+  for piece in marked.split('<').list()[1..] {
     (tag, some(content)) = piece.cut('>') else panic("a tag isn't closed")
     frame = frames.last() else panic("the groups nest")
     match tag.cut(' ').0 {
@@ -105,17 +114,20 @@ fn Page.add_circle(edit self, frame: Frame, tag: Str) {
   box.is_circled = true
 }
 
-fn Page.add_text(edit self, frame: Frame, tag: Str, text: Str) {
+fn Page.add_text(edit self, frame: Frame, tag: Str, marked: Str) {
+  bare = marked.replace(underline_start, "").replace(underline_end, "")
+  text = marked.replace(underline_start, "[").replace(underline_end, "]")
   size = number_in(tag, "font-size") else 12.0  // The masthead's text has its group's size.
   spacing = number_in(tag, "letter-spacing") else 0.0
-  width = text.char_list().sum(c => size * bold_width(c) + spacing)
+  width = bare.char_list().sum(c => size * bold_width(c) + spacing)
   left = required(tag, "x") - match attribute(tag, "text-anchor") {
     some("start") => 0.0
     some("end") => width
     else => width / 2.0
   }
 
-  // An accented capital rises 0.9 of the size above the baseline, and a tail drops 0.21 below it.
+  // An accented capital rises 0.9 of the size above the baseline, and a tail or an underline drops
+  // 0.21 below it.
   area = frame.area(left, required(tag, "y") - 0.9 * size, width, 1.11 * size)
   class = attribute(tag, "class")
   if class == "solution" {

@@ -62,6 +62,43 @@ test "a sheet with no review word has no star, and doesn't mention one" {
   expect not svg.contains("*") and not svg.contains("starred")
 }
 
+// EGG can't have a hint.
+fn hinted_sample() -> Sheet {
+  rows = [row_of("frog", "fgor", [0]), row_of("egg", "geg", [0]), row_of("été", "éét", [1])]
+  Sheet { ..sample(), answer: "Eft", rows, is_hinted: true }
+}
+
+fn scrambles_on(sheet: Sheet, version: Version) -> List<Text> {
+  read_page(sheet.svg(version)).labels.filter(label => label.is_scramble).map(label => label.text)
+}
+
+test "a hinted sheet underlines just the first letters that are in place" {
+  expect scrambles_on(hinted_sample(), each(Version.all)) == ["[F]GOR", "GEG", "[É]ÉT"]
+  expect boxes_in(hinted_sample().svg(:worksheet)) == "#o#o#o" + "#o###" + "#o##" + "##o#"
+  expect_well_formed(hinted_sample().svg(each(Version.all)))
+}
+
+test "a plain sheet has no underline, even where a first letter happens to be in place" {
+  (plain, version) = (Sheet { ..hinted_sample(), is_hinted: false }, each(Version.all))
+  expect scrambles_on(plain, version) == ["FGOR", "GEG", "ÉÉT"]
+  expect not plain.svg(version).contains("underline")
+}
+
+test "the instructions explain the underline, before any line about stars" {
+  has_review = each(false, true)
+  page = read_page(starred(hinted_sample(), i => has_review and i == 1).svg(each(Version.all)))
+  lines = page.labels.sorted_by(label => label.area.top).map(label => label.text)
+  expected: List<Text> = [
+    "Unscramble each word and write it in the boxes.",
+    "Then arrange the circled letters to answer the riddle.",
+    "An underlined letter is already in its place.",
+    "A starred word is a review word.",
+  ]
+
+  expect lines.filter(line => line.ends_with(".") and line.has(' '))
+    == expected[..if has_review { 4 } else { 3 }]
+}
+
 test "a picture in the answer is printed whole" {
   picture = each("🇬🇧", "👍🏽", "🐻\u{200d}❄\u{fe0f}", "1\u{fe0f}\u{20e3}")
   svg = Sheet { ..sample(), answer: "For us{picture}" }.svg(:key)
@@ -79,8 +116,9 @@ test "the worksheet is the same whatever the solution is" {
 }
 
 test "the key is the worksheet with its boxes filled, under another masthead" {
-  key = sample().svg(:key).replace(masthead(:key).text(), masthead(:worksheet).text())
-  worksheet = sample().svg(:worksheet)
+  sheet = each(sample(), hinted_sample())
+  key = sheet.svg(:key).replace(masthead(:key).text(), masthead(:worksheet).text())
+  worksheet = sheet.svg(:worksheet)
   expect key.lines().filter(line => not line.contains("class='solution'")) == worksheet.lines()
 }
 
@@ -185,7 +223,9 @@ test "any mix of sizes stays apart and on the page" (seed: u32) {
   }
 
   expect_tidy_and_complete(sheet)
-  read_page(starred(sheet, _ => rng.below(3) > 0).svg(:worksheet)).expect_tidy()
+  with_stars = starred(sheet, _ => rng.below(3) > 0)
+  read_page(with_stars.svg(:worksheet)).expect_tidy()
+  read_page(Sheet { ..with_stars, is_hinted: true }.svg(:worksheet)).expect_tidy()
 }
 
 // A page that shrank everything to a speck would be tidy too.

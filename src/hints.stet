@@ -1,17 +1,56 @@
 // Makes the easier version of a puzzle, whose scrambles begin with their words' first letters.
 import random
 import ./pairs { Pairs }
-import ./puzzle { Puzzle, Request }
+import ./puzzle { NoPuzzle, Puzzle, Request, Row, is_fair }
 import ./scramble { can_scramble, scramble }
+
+// The word has two different letters after its first, which GO and EGG don't.
+spec fn has_room_for_hint(word: [Char]) -> Bool {
+  any i in 1..word.size {
+    any j in 1..word.size { word[i] != word[j] }
+  }
+}
+
+// The rows differ in at most their scrambles, and `row` has a hint if its word has room for one.
+spec fn is_hinted(row: Row, plain: Row) -> Bool {
+  row.word == plain.word
+    and row.circles == plain.circles
+    and row.is_review == plain.is_review
+    and if has_room_for_hint(row.word) {
+      row.scramble.first() == row.word.first()
+    } else {
+      row.scramble == plain.scramble
+    }
+}
 
 // The plain puzzle is finished first, so that hints can't change anything but its scrambles.
 pub fn make(request: Request) -> Puzzle {
+  claim if succeeds {
+    plain = puzzle.make(request)
+    result.rows.size == plain.rows.size
+      and result.left_out == plain.left_out
+      and result.is_settled == plain.is_settled
+      and every i, row in result.rows { is_hinted(row, plain.rows[i]) }
+  }
+
+  claim if succeeds {
+    every row in result.rows { is_fair(row, request.listed()) }
+  }
+
+  claim succeeds == (puzzle.make(request) succeeds)
+  claim if fails NoPuzzle(refusal) {
+    puzzle.make(request) fails NoPuzzle(plain) and plain == refusal
+  }
+
+  claim never panics except ["deep recursion", Pairs.learn, pairs.is_vowel, prelude.Slice.sum]
+
   var hinted = puzzle.make(request), rng = random.new(request.seed)
-  pairs = Pairs.learn(request.dictionary)
+  letter_pairs = Pairs.learn(request.dictionary)
   for edit row in hinted.rows {
-    // A word such as GO or EGG keeps its plain scramble, since a hinted one would be the word
-    // itself.
-    if can_scramble(row.word[1..]) { row.scramble = scramble(row.word, pairs, edit rng, kept: 1) }
+    // A word such as GO or EGG keeps its plain scramble, since a hinted one would spell it out.
+    if can_scramble(row.word[1..]) {
+      row.scramble = scramble(row.word, letter_pairs, edit rng, kept: 1)
+    }
   }
 
   hinted

@@ -43,7 +43,7 @@ pub type Obstacle =
 // Says why no puzzle can be made. The words that were left out often explain it.
 pub data NoPuzzle { obstacle: Obstacle, left_out: List<LeftOut> }
 
-fn Request.listed(self) -> List<Word> {
+pub fn Request.listed(self) -> List<Word> {
   claim every entry in @spelling + @review { result.has(entry.letters) }
   claim every entry in @spelling + @review {
     every part in entry.parts { result.has(part) }
@@ -85,7 +85,7 @@ fn circled(rows: [Row]) -> List<Char> {
 }
 
 // The word has no other reading, and its scramble has the same letters but isn't a listed word.
-spec fn is_fair(row: Row, listed: [Word]) -> Bool {
+pub spec fn is_fair(row: Row, listed: [Word]) -> Bool {
   has_one_reading(row.word, listed)
     and is_permutation(row.scramble, row.word)
     and not listed.has(row.scramble)

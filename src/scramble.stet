@@ -46,10 +46,15 @@ pub fn scramble(word: [Char], pairs: Pairs, edit rng: Rng, kept: Size = 0) -> Wo
 
   swaps = swaps_per_letter * word.size
   for _ in 0..restarts {
+    invariant is_permutation(best, word) and best[..kept] == word[..kept]
+
     var order = copy word
     rng.shuffle(edit order[kept..])
     var cost = judge.cost(order)
     for swaps_left in reverse 0..swaps {
+      invariant is_permutation(best, word) and best[..kept] == word[..kept]
+      invariant is_permutation(order, word) and order[..kept] == word[..kept]
+
       i = kept + rng.below(movable.size)
       j = kept + rng.below(movable.size)
       order.swap(i, j)

@@ -250,13 +250,11 @@ fn Shares.trades_for(self, word: Size) -> List<Trade>? {
     invariant next <= trades.size and (if repaid_by is some(earlier) { earlier < trades.size })
     invariant taker == word or any gift in @gifts { gift.giver == taker }
     invariant is_repaid(trades, @gifts)
-    invariant if repaid_by is some(earlier) { @gifts[trades[earlier].slot].giver == taker }
 
     // A taker is offered every copy of a letter, unless an earlier taker was.
     known = reached.size
     spec before = trades.size
     for slot, gift in @gifts {
-      invariant is_repaid(trades, @gifts)
       invariant if repaid_by is some(earlier) { @gifts[trades[earlier].slot].giver == taker }
       invariant every j in 0..before { reached[..known].has(@gifts[trades[j].slot].letter) }
 

@@ -37,6 +37,13 @@ assert len(rows) == 21
 assert sorted(circled) == sorted("OUTSTANDINGINHISFIELD")
 END
 
+# With hints, it's the same sheet, and each scramble begins as its word does.
+"$PROGRAM" -w list -d list -r 'Why did the scarecrow win?' -a 'Outstanding in his field' -o sheet \
+  --hint > hinted 2> hinted_err
+cmp err hinted_err
+test "$(awk '{ print $2 }' hinted)" = "$(awk '{ print $2 }' out)"
+test "$(cut -c 1 hinted)" = "$(awk '{ print $2 }' out | tr -d '()' | cut -c 1)"
+
 # As phrases of two words, or as one huge phrase, none of those words is used.
 paste -d ' ' - - < list > pairs
 paste -s -d ' ' list > phrase

@@ -24,3 +24,16 @@ python3 -c 'import sys, xml.dom.minidom as dom; [dom.parse(f) for f in sys.argv[
 test "$(grep -o '(.)' out | tr -d '()' | sort | tr -d '\n')" = AABDEILRRYZZ
 test "$(grep ' \*$' out | awk '{ print $2 }' | tr -d '()')" = PUZZLE
 test "$(cat rain/worksheet.svg rain/key.svg | grep -c '>\*[1-5]\.<')" = 2
+
+# README.md's third example is the first one with hints.
+"$PROGRAM" -w "$samples/spelling.txt" -d "$samples/dictionary.txt" \
+  -r 'What do you call a bear with no teeth?' -a 'A gummy bear!' -n 4 --hint -o hint > out 2> err
+test "$(awk '{ print $1 }' out | tr '\n' ' ')" = 'MENOKY BUESACE PUPIMNK GAIFREF '
+python3 - hint/worksheet.svg hint/key.svg <<'END'
+import sys, xml.dom.minidom as dom
+
+for page in sys.argv[1:]:
+    spans = dom.parse(page).getElementsByTagName("tspan")
+    underlined = [s.firstChild.data for s in spans if s.getAttribute("text-decoration") == "underline"]
+    assert underlined == list("MBPG"), page
+END

@@ -329,6 +329,15 @@ test "with --hint, each scramble begins with its word's first letter" with scena
   })
 }
 
+test "the pages have an underline, and a line about it, only with --hint" with scenarios {
+  with_tool(() => {
+    option = each("", "--hint")
+    expect run_on("eel\n", "L", options: option).exit_code == 0
+    page = read_file(each("out/worksheet.svg", "out/key.svg")) else panic("both are saved")
+    expect page.count("underline") == if option == "" { 0 } else { 2 }
+  })
+}
+
 test "a review word gets a hint too" with scenarios {
   with_tool(() => {
     expect run_reviewing("cat\n", "pig\n", "Cat, pig", "--hint")

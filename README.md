@@ -33,6 +33,22 @@ already knows, and uses as few of them as it can. Each is starred, here and on t
     ZELUPZ   PU(Z)(Z)LE *
     HENTRUD  THUN(D)E(R)
 
+`--hint` makes an easier version of the same sheet. Each scramble begins with its word's first
+letter, which is underlined on the worksheet and the key. With the same lists, options and seed, the
+words, their order, the circles and the stars are the plain sheet's. Give it a folder of its own, so
+that it doesn't replace that one:
+
+    tmp/main --words samples/spelling.txt --dictionary samples/dictionary.txt \
+      --riddle 'What do you call a bear with no teeth?' --answer 'A gummy bear!' \
+      --max-words 4 --hint --out out/bear-hint
+
+    MENOKY   (M)ONK(E)(Y)
+    BUESACE  (B)EC(A)USE
+    PUPIMNK  P(U)(M)PKIN
+    GAIFREF  (G)I(R)(A)FFE
+
+- A word whose letters after the first are all the same, such as GO, EGG or ZOO, gets no hint, since
+  that would spell it out. It keeps its plain scramble, with no underline.
 - Without `--max-words`, it uses as many spelling words as can each give the answer a letter. With
   it, both kinds count, and a sheet always has a spelling word.
 - With hundreds of spelling words and a long answer, a very low `--max-words` is a hard search. It
@@ -61,10 +77,10 @@ already knows, and uses as few of them as it can. Each is starred, here and on t
 
 ## How sure it is
 
-The proofs are the claims on `make` in src/puzzle.stet. They start from the words and the answer as
-they were read, and stop at the finished puzzle, before it's drawn or printed.
+The proofs are the claims on `make` in src/puzzle.stet and src/hints.stet. They start from the words
+and the answer as they were read, and stop at the finished puzzle, before it's drawn or printed.
 
-**Proved** of every puzzle that's made:
+**Proved** of every puzzle that's made, with or without hints:
 - The circled letters are exactly the answer's, including repeats.
 - Each word was read from the spelling list or the review list as a word of only letters, and not as
   a phrase. It appears once, and has a circled letter.
@@ -75,6 +91,12 @@ they were read, and stop at the finished puzzle, before it's drawn or printed.
 - No word in it has another anagram in any of the three lists.
 - Each scramble has exactly its word's letters, and isn't a word in any of them.
 - It has at most `--max-words` words.
+
+**Proved** of a hinted puzzle, beside the plain one from the same lists, options and seed:
+- It has the same words in the same order, with the same circles and marks for review words.
+- Each scramble begins with its word's first letter, unless the word's other letters are all the
+  same. Then it's the plain scramble.
+- The same words are left out. It's refused just when the plain one is, and for the same reason.
 
 **Proved** of every refusal. A spelling or review word is usable if it isn't a phrase, and has only
 letters, more than one order of them, no anagram in any list, and a letter of the answer. A word in
@@ -98,12 +120,15 @@ memory or stack. None of these rules rests on a check at run time.
   about fewer review words.
 - Drawing. The tests read the saved pages back, and compare them with the printed puzzle and the
   answer. The worksheet's boxes are empty, and the key is the same page filled in.
+- That `--hint` is what turns hints on, that just the first letters which it keeps in place are
+  underlined, and that a plain sheet has no underline or line about one.
 - That nothing overlaps or runs off the page, with up to 200 words, words of 200 letters, and long
   riddles and answers. Text is measured as bold Arial or Helvetica, and other fonts may be wider.
 - That a puzzle has as many spelling words as possible, and shares the circles as evenly as
   possible. Both are compared with a search of all puzzles, on small lists.
 - That learning letter pairs doesn't crash, and that sharing out the circles comes to an end.
-- That scrambles are sayable, break up the word, and avoid a short list of rude English fragments.
+- That scrambles, with or without hints, are sayable, break up the word, and avoid a short list of
+  rude English fragments.
 - That `--seed` chooses the sheet, and between equally few review words.
 - That the search gives up, or leaves the fewest review words unsettled, at `--max-steps` and no
   sooner. The default settles ordinary riddles with 600 review words, usually within a second.

@@ -77,47 +77,53 @@ that it doesn't replace that one:
 
 ## How sure it is
 
-The proofs are the claims on `make` in src/puzzle.stet and src/hints.stet. They start from the words
-and the answer as they were read, and stop at the finished puzzle, before it's drawn or printed.
+The proofs are the claims on `make` in src/puzzle.stet and src/hints.stet. They cover making the
+puzzle, but not reading your files, or drawing and printing it. So below, a list means the words
+that were read from it. If a word is misread, a sheet can have a misspelled word or miss an anagram,
+and REVIEWS.md has a case of each.
+
+A spelling or review word is *usable* if it isn't a phrase, has only letters, can be put in another
+order, has no anagram in any of the three lists, and has a letter of the answer. A word in both
+lists counts once.
 
 **Proved** of every puzzle that's made, with or without hints:
 - The circled letters are exactly the answer's, including repeats.
-- Each word was read from the spelling list or the review list as a word of only letters, and not as
-  a phrase. It appears once, and has a circled letter.
-- Exactly the words that weren't read that way from the spelling list are marked as review words,
-  and at least one word isn't.
-- Unless it's marked as not settled, no choice of usable words within `--max-words` supplies the
-  answer with fewer review words.
-- No word in it has another anagram in any of the three lists.
-- Each scramble has exactly its word's letters, and isn't a word in any of them.
-- It has at most `--max-words` words.
+- Each word is a usable spelling or review word. It appears once, and has a circled letter.
+- No word has another anagram in any of the three lists.
+- Each scramble has exactly its word's letters, and isn't a word in any of the lists.
+- There are at most `--max-words` words, and at least one is a spelling word.
+- A word is marked as a review word just when it isn't a usable spelling word.
+- It has the fewest review words possible within `--max-words`, or else it warns that there may be a
+  sheet with fewer. Each run decides which, by comparing its count with a proved minimum.
 
-**Proved** of a hinted puzzle, beside the plain one from the same lists, options and seed:
+**Proved** of a hinted puzzle, compared with the plain one from the same lists, options and seed:
 - It has the same words in the same order, with the same circles and marks for review words.
 - Each scramble begins with its word's first letter, unless the word's other letters are all the
   same. Then it's the plain scramble.
 - The same words are left out. It's refused just when the plain one is, and for the same reason.
 
-**Proved** of every refusal. A spelling or review word is usable if it isn't a phrase, and has only
-letters, more than one order of them, no anagram in any list, and a letter of the answer. A word in
-both lists counts once.
-- If it says that letters are lacking, they are. It names each one as often as all the usable words
-  together fall short.
+**Proved** of every refusal:
+- If it says that letters are lacking, they are. It names a letter once for each copy that the
+  usable words can't supply.
 - If it says that so few words can't supply the answer, no choice of that many usable words can.
-- It only says that, or gives up, if the usable words do have all the letters and `--max-words`
-  leaves no room for some of them.
-- If it says that the sheet would have none of the spelling words, some choice of usable words
-  within `--max-words` supplies the answer, and no such choice has a spelling word.
+- It asks you to raise `--max-words`, or gives up, only if the usable words have all the letters and
+  there are more of those words than `--max-words`.
+- If it says that the sheet would have none of the spelling words, then review words alone can
+  supply the answer within `--max-words`, and no choice with a spelling word can.
 
 **Proved** too: choosing, circling and scrambling the words can't crash, short of running out of
-memory or stack. None of these rules rests on a check at run time.
+memory or stack.
 
 **Only tested:**
-- Reading the options, the lists and the answer, which includes deciding what's a letter, where a
-  word or an entry ends, what's a phrase and which words it has, and wording what's printed.
+- Reading the options, the lists and the answer. That includes deciding what's a letter, where a
+  word or an entry ends, and what's a phrase and which words it has.
+- The wording of what's printed.
+- That it searches for all of `--max-steps`, and no more, before it gives up or warns that there may
+  be fewer review words. The proofs would allow it to stop sooner. The default is enough for
+  ordinary riddles with 600 review words, usually within a second.
 - That a right-to-left answer is refused.
-- Which left-out entries are reported, and that the puzzle's marks become its stars and the message
-  about fewer review words.
+- Which left-out entries are reported, that the words marked as review words get the stars, and that
+  the warning about fewer review words is printed.
 - Drawing. The tests read the saved pages back, and compare them with the printed puzzle and the
   answer. The worksheet's boxes are empty, and the key is the same page filled in.
 - That `--hint` is what turns hints on, that just the first letters which it keeps in place are
@@ -130,8 +136,6 @@ memory or stack. None of these rules rests on a check at run time.
 - That scrambles, with or without hints, are sayable, break up the word, and avoid a short list of
   rude English fragments.
 - That `--seed` chooses the sheet, and between equally few review words.
-- That the search gives up, or leaves the fewest review words unsettled, at `--max-steps` and no
-  sooner. The default settles ordinary riddles with 600 review words, usually within a second.
 - That a failed save never leaves a worksheet beside another puzzle's key.
 - Size: the scripts run 500,000 words, which take a second or two, and hard searches among 13,000.
   There, finding four words for "The quick brown fox jumps over the lazy dog" takes about 3 seconds.

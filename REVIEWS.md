@@ -52,3 +52,50 @@ These follow README.md and NOTES.md as they stand, but could spoil a sheet. None
   and can't supply the answer `KİM`. Greek `καλός` keeps its accent, so it can't supply an Ο.
 - **A long riddle without spaces can't be read.** One of 120 Chinese characters is drawn at a fifth
   of its size, and so are the answer's boxes.
+
+## 2027-01-09, a second look, at 48a5852
+
+### What was tried
+This review looked where the one above didn't, and doesn't repeat what that one found.
+- Control characters, markup and line breaks in the title, riddle and answer. The pages were always
+  well-formed. Four keys were looked at in Chromium, and a worksheet printed as one Letter page.
+- Extreme, bad and repeated options. An output folder that's a file, or whose pages are links or
+  folders, got a message and no mismatched pair of pages.
+- About 70 odd entries, with ligatures, invisible characters, dashes and pronunciation marks, and
+  dictionaries in JSON, XML and CMUdict form.
+- 1,500 class-sized runs, with 10 to 300 spelling words, up to 1,000 review words and real punch
+  lines. None crashed, gave up or warned. All but 17 took under a second, and the slowest 11 seconds.
+
+### Bugs, worst first
+Each was run as above. Both are in reading the lists, and are close to bugs 1 and 3 there.
+
+1. **A word with a stress mark doesn't rule out its anagram, and can be the scramble.**
+   - Input: the word `garden`, the dictionary `ˈdan-ger`, and the answer `Red`. The mark is U+02C8,
+     as dictionaries print it. `ˈdanger` and `danˈger` do the same.
+   - Right: GARDEN is left out, by SPEC.md and by rules 3 and 4 in NOTES.md, as it is with `dan-ger`
+     or `dan'ger`.
+   - Seen: exit 0, no message, and `DANGER  GA(R)(D)(E)N`. As a spelling word, `ˈdanger` goes on the
+     sheet with the mark shuffled in as a seventh letter: `DGˈENRA  ˈ(D)ANG(E)(R)`.
+2. **A word that's joined to a number by a dash goes on the sheet without the number.**
+   - Input: the word `COVID–19`, with an en dash, and the answer `Co`. `COVID--19` does the same, and
+     so do `Catch–22` with the answer `Cat`, and `Week#3` with the answer `We`.
+   - Right: it's left out with a message, as `COVID-19` and `Week 3` are. NOTES.md says that a word
+     with a digit, or with other punctuation inside, is left out. It also says that numbering around
+     a word is ignored, as in `hen(2)`, but this 19 is part of the word.
+   - Seen: exit 0, no message, and `VCDOI  (C)(O)VID`. The others become CATCH and WEEK.
+
+### For the owner to decide
+None of these gives a warning.
+- **Of an option that's given twice, only the last counts.** With `-d big.txt -d extra.txt`, where
+  only the first has `danger`, GARDEN goes on the sheet. A teacher who adds a second dictionary thus
+  loses the first one's anagrams. A second `--words` or `--review` also replaces the first.
+- **A word inside a hyphenated or possessive one can be a scramble.** If the dictionary has
+  `danger-zone` or `danger's` but not `danger`, GARDEN is shown as DANGER.
+- **Pieces of words go on the sheet as words.** `-ing` gives ING, `un-` gives UN, and `caf?`, from a
+  file that lost its accents, gives CAF. `but-` with `terfly` on the next line gives TERFLY. A
+  spreadsheet's quoted cell `"Paris, France"` gives both PARIS and FRANCE.
+- **A zero-width space (U+200B) joins two words.** Between `cat` and `dog` it puts CATDOG on the
+  sheet, and between `danger` and `zebra` in the dictionary it lets GARDEN through.
+- **A run makes a private key readable again.** After `chmod 600` on both pages and another run,
+  `worksheet.svg` is still 600, but `key.svg` is 644.
+- **A riddle's runs of spaces become one.** `_ _ _ _   _ _ _` is drawn as seven evenly spaced blanks.

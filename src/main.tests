@@ -398,6 +398,20 @@ test "it refuses a review list that it can't read, or that has no words" with sc
   })
 }
 
+fn repeat_refusal(option: Str) -> CommandResult {
+  CommandResult { exit_code: 2, stderr: "scramble: {option} was given more than once\n" }
+}
+
+test "a second dictionary or review list is refused, and nothing is saved" with scenarios {
+  with_tool(() => {
+    write_file("extra", "zebra\n")
+    expect run_on("garden\n", "Red", "danger\n", "--dictionary extra")
+      == repeat_refusal("--dictionary")
+    expect run_reviewing("go\n", "up\n", "Go up!", "--review review") == repeat_refusal("--review")
+    expect saved() == (none, none)
+  })
+}
+
 test "an answer that's written from right to left is refused, and nothing is saved" with scenarios {
   with_tool(() => {
     expect_refusal(run_on("שלום\n", "לו"), "letters written right to left aren't supported")

@@ -412,6 +412,57 @@ test "a second dictionary or review list is refused, and nothing is saved" with 
   })
 }
 
+// Returns every way to begin an option, up to where its value goes.
+fn forms_of(long: Str, short: Str = "") -> List<Text> {
+  forms: List<Text> = ["{long} ", "{long}="]
+  if short == "" { forms } else { forms + ["{short} ", "{short}"] }
+}
+
+test "every list that's named is read, or the run is refused" (seed: u32) with scenarios {
+  var rng = random.new(seed), arguments: List<Text> = ["-r Who", "-a Go", "-o out"]
+  var repeated = List<Text>()
+  for (long, short) in [("--words", "-w"), ("--review", ""), ("--dictionary", "-d")] {
+    arguments.push(pick(forms_of(long, short), edit rng) + long[2..])
+    if rng.below(4) == 0 {
+      file = if rng.below(2) == 0 { long[2..] } else { "extra" }
+      arguments.push(pick(forms_of(long, short), edit rng) + file)
+      repeated.push(long)
+    }
+  }
+
+  rng.shuffle(edit arguments)
+  with_tool(() => {
+    write_file("words", "go garden lemon")
+    write_file("review", "danger")
+    write_file("dictionary", "melon")
+    write_file("extra", "go")
+    result = run_command(arguments.join(" "))
+    if repeated.first() is some(option) {
+      expect result == repeat_refusal(option) and saved() == (none, none)
+    } else {
+      notes = "left out GARDEN: its letters also spell DANGER\n" + lemon_note
+      expect result == CommandResult { stdout: "OG  (G)(O)\n", stderr: notes }
+    }
+  })
+}
+
+test "of any other option, the last counts" with scenarios {
+  with_tool(() => {
+    options = "{usual} -a fun -t New -n 2 --max-steps 99 -s 2 --hint"
+    earlier =
+      each("-r Why", "-a us", "-o other", "-t Old", "-n 1", "--max-steps 0", "-s 3", "--hint")
+    twice = (run_command("{earlier} {options}"), saved())
+    expect twice.0.exit_code == 0 and twice == (run_command(options), saved())
+  })
+}
+
+test "a value that looks like a list's option isn't a repeat" with scenarios {
+  with_tool(() => {
+    title = each("-t-w", "-t--review=x", "--title=-d", "--title=--words", "-t '- w -d'")
+    expect run_reviewing("go\n", "up\n", "Go up!", title) == CommandResult { stdout: go_up }
+  })
+}
+
 test "an answer that's written from right to left is refused, and nothing is saved" with scenarios {
   with_tool(() => {
     expect_refusal(run_on("שלום\n", "לו"), "letters written right to left aren't supported")

@@ -25,6 +25,7 @@ Rule 12 forbids leaving them out. So they keep their plain scramble, with no und
     lists, options and seed.
 13. Without `--hint`, nothing that's printed or saved has any trace of hints.
 14. An underlined letter is in its place.
+15. Every list that I name is read, or the run is refused.
 
 ## Other rules
 - Case doesn't matter, and everything is shown in capitals. An accented letter is its own letter, so

@@ -63,6 +63,8 @@ that it doesn't replace that one:
 - Keeping rude fragments out of scrambles is a best effort, from a short list that you can't add to.
   Read a sheet before you hand it out.
 - `--seed N` gives another sheet, and `--title TEXT` changes the heading.
+- It refuses a second `--words`, `--review` or `--dictionary`. To use two dictionaries, put them in
+  one file. Of any other option that's repeated, the last counts.
 - The lists are UTF-8 text. In the spelling and review lists, an entry ends at the end of a line, or
   at a comma, a semicolon or a tab. An entry of several words, such as `ice cream` or `Week 3`, is
   left out. So is `a) cat`, since only numbering without letters is ignored.

@@ -56,6 +56,25 @@ table Trouble | exit_code: u8 {
 
 data Failure { trouble: Trouble, message: Text }
 
+// cli keeps an option's last value, which would lose a list. It can refuse repeats only of all
+// options, and its help says that a List "can be repeated". So this counts the arguments that cli
+// has accepted. None of their values looks like an option, and no flag has a letter to go before
+// the w or the d.
+fn refuse_repeated_lists() {
+  names = Env.args().map(argument => option_name(argument))
+  for option in ["--words", "--review", "--dictionary"] {
+    if names.count(name => name == option) > 1 {
+      fail Failure { trouble: :bad_input, message: "{option} was given more than once" }
+    }
+  }
+}
+
+fn option_name(argument: Str) -> Text {
+  if argument.starts_with("-w") { return "--words" }
+  if argument.starts_with("-d") { return "--dictionary" }
+  argument.cut('=').0
+}
+
 // UTF-16 without a byte-order mark can pass for UTF-8 that has a zero byte beside each letter.
 fn read_utf8(path: Path) -> Text {
   text = io.read_text(path)
@@ -116,6 +135,7 @@ fn save(sheet: Sheet, folder: Path) {
 }
 
 fn run(options: Options) {
+  refuse_repeated_lists()
   rows = make_rows(options)
   sheet = Sheet {
     title: options.title,

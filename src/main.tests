@@ -209,6 +209,16 @@ test "spaces separate the dictionary's words" with scenarios {
   })
 }
 
+test "a dictionary word with syllable marks rules out its anagram" with scenarios {
+  with_tool(() => {
+    mark = each("·", "•", "*", ".", "/")
+    expect run_on("garden\n", "Red", dictionary: "dan{mark}ger\nze{mark}bra\n")
+      == no_puzzle("left out GARDEN: its letters also spell DANGER\n", "D, E, R")
+    expect run_on("dream\n", "Red", dictionary: "ear/DM\n")
+      == no_puzzle("left out DREAM: its letters also spell EARDM\n", "D, E, R")
+  })
+}
+
 fn run_reviewing(spelling: Str, review: Str, answer: Str, options: Str = "") -> CommandResult {
   write_file("words", spelling)
   write_file("review", review)

@@ -45,7 +45,7 @@ pub fn make(request: Request) -> Puzzle {
   claim never panics except ["deep recursion", Pairs.learn, pairs.is_vowel, prelude.Slice.sum]
 
   var hinted = puzzle.make(request), rng = random.new(request.seed)
-  letter_pairs = Pairs.learn(request.dictionary)
+  letter_pairs = Pairs.learn(request.dictionary_parts())
   for edit row in hinted.rows {
     // A word such as GO or EGG keeps its plain scramble, since a hinted one would spell it out.
     if can_scramble(row.word[1..]) {

@@ -1,6 +1,6 @@
 import random { Rng }
 import ./puzzle { Row }
-import ./words { Word, letters_of, parse_spelling_list, spell }
+import ./words { Word, letters_of, parse_list, parse_spelling_list, spell }
 
 // Short words of few letters are often anagrams, or like GO and EGG.
 fn short_words(count: Int, edit rng: Rng) -> List<Word> {
@@ -12,10 +12,11 @@ test "hints change only the scrambles, and never show a listed word" (seed: u32)
   var rng = random.new(seed)
   spelling = short_words(1 + rng.below(6), edit rng)
   review = short_words(rng.below(6), edit rng)
+  dictionary = short_words(5, edit rng)
   request = Request {
     spelling: parse_spelling_list(spelling.map(word => spell(word)).join("\n")),
     review: parse_spelling_list(review.map(word => spell(word)).join("\n")),
-    dictionary: short_words(5, edit rng),
+    dictionary: parse_list(dictionary.map(word => spell(word)).join("\n")),
     answer: short_words(2, edit rng).flat_map(word => word),
     max_words: each(2, 99),
     max_steps: each(Int.max_value(), 0),
@@ -36,7 +37,7 @@ test "hints change only the scrambles, and never show a listed word" (seed: u32)
   for i, row in hinted.rows {
     expect row == Row { ..plain.rows[i], scramble: row.scramble }
     expect row.scramble.sorted() == row.word.sorted()
-    expect not (spelling + review + request.dictionary).has(row.scramble)
+    expect not (spelling + review + dictionary).has(row.scramble)
     expect if Set.of(row.word[1..]).size > 1 {
       row.scramble[0] == row.word[0]
     } else {

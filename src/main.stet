@@ -108,7 +108,7 @@ fn make_rows(options: Options) -> List<Row> {
     max_words: options.max_words else (spelling.size + review.size),
     spelling,
     review,
-    dictionary: dictionary.flat_map(entry => entry.parts),
+    dictionary,
     answer: words.letters_of(options.answer),
     max_steps: options.max_steps,
     seed: options.seed,

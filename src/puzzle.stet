@@ -14,7 +14,7 @@ pub type WordCount = Int where it >= 1, "must be at least 1"
 pub data Request {
   spelling: List<Entry>,
   review: List<Entry>,
-  dictionary: List<Word>,
+  dictionary: List<Entry>,
   answer: Word,
   max_words: WordCount,
   max_steps: Int,  // This limits the search for so few words, and for the fewest review words.
@@ -43,20 +43,22 @@ pub type Obstacle =
 // Says why no puzzle can be made. The words that were left out often explain it.
 pub data NoPuzzle { obstacle: Obstacle, left_out: List<LeftOut> }
 
+// An entry of any list counts by all its letters together, and by each of its parts.
 pub fn Request.listed(self) -> List<Word> {
-  claim every entry in @spelling + @review { result.has(entry.letters) }
-  claim every entry in @spelling + @review {
+  spec entries = @spelling + @review + @dictionary
+  claim every entry in entries { result.has(entry.letters) }
+  claim every entry in entries {
     every part in entry.parts { result.has(part) }
   }
 
-  claim every word in @dictionary { result.has(word) }
   claim every word in result {
-    @dictionary.has(word)
-      or any entry in @spelling + @review { entry.letters == word or entry.parts.has(word) }
+    any entry in entries { entry.letters == word or entry.parts.has(word) }
   }
 
-  words_in(@spelling) + @dictionary + words_in(@review)
+  words_in(@spelling) + @dictionary_parts() + words_in(@review)
 }
+
+pub fn Request.dictionary_parts(self) -> List<Word> { @dictionary.flat_map(entry => entry.parts) }
 
 fn words_in(entries: [Entry]) -> List<Word> {
   divided = entries.flat_map(entry => entry.parts.filter(part => part != entry.letters))
@@ -206,7 +208,7 @@ pub fn make(request: Request) -> Puzzle {
     fail NoPuzzle { obstacle, left_out: both.left_out }
   }
 
-  var rows = rows_for(shares, first_review, Pairs.learn(request.dictionary), edit rng)
+  var rows = rows_for(shares, first_review, Pairs.learn(request.dictionary_parts()), edit rng)
   arrange(edit rows, request.answer, edit rng)
   is_settled = rows.count(row => row.is_review) <= least_review
   Puzzle { rows, left_out: screened.left_out, is_settled }

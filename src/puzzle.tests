@@ -11,7 +11,7 @@ fn request_for(
   Request {
     spelling: parse_spelling_list(spelling),
     review: parse_spelling_list(review),
-    dictionary: parse_list(dictionary).map(entry => entry.letters),
+    dictionary: parse_list(dictionary),
     answer: letters_of(answer),
     max_words,
     max_steps: Int.max_value(),
@@ -23,6 +23,31 @@ fn words_of(puzzle: Puzzle) -> List<Text> { puzzle.rows.map(row => spell(row.wor
 
 test "a word with an anagram in either list isn't used" {
   expect words_of(make(request_for("listen lemon melon tent", "silent", "net"))) == ["TENT"]
+}
+
+const marks: List<Text> = ["·", "•", "‧", "*", ".", "/", "|", "-", "'"]
+
+// Puts marks at random before, between and after the word's letters.
+fn with_marks(word: Str, choices: [Text], edit rng: Rng) -> Text {
+  var marked: Text = word
+  for at in reverse 0..=word.size {
+    if rng.below(3) == 0 { marked.insert(at, choices[rng.below(choices.size)]) }
+  }
+
+  marked
+}
+
+// GARDEN and GO would each give a letter, so this checks that each list's entry rules GARDEN out.
+fn expect_counts_as_danger(entry: Str) {
+  expect words_of(make(request_for("garden\ngo\n{entry}", "zebra", "go"))) == ["GO"]
+  expect words_of(make(request_for("garden\ngo", "zebra", "go", review: "up\n{entry}"))) == ["GO"]
+  expect words_of(make(request_for("garden\ngo", entry, "go"))) == ["GO"]
+}
+
+test "a word rules out its anagrams, whichever list has it and whatever its marks" (seed: u32) {
+  var rng = random.new(seed)
+  word = with_marks("danger", marks, edit rng)
+  expect_counts_as_danger(each(word, "1.{word}", "no {word} here"))
 }
 
 test "it names the letters that the usable words lack" {
@@ -142,7 +167,7 @@ test "review words are used, or refused, just as a list of all puzzles says" (se
   request = Request {
     ..request_for(spelling.map(word => spell(word)).join("\n"), "", spell(answer), max_words, seed),
     review: parse_spelling_list(review.map(word => spell(word)).join("\n")),
-    dictionary,
+    dictionary: parse_list(dictionary.map(word => spell(word)).join("\n")),
     max_steps,
   }
 

@@ -32,8 +32,9 @@ Rule 12 forbids leaving them out. So they keep their plain scramble, with no und
   É can't supply an E.
 - A spelling word with an apostrophe, a hyphen or a digit is left out, since boxes would misspell
   it. In any list such a word still counts by its letters, so IT'S rules out SIT.
-- A spelling word with other punctuation inside, such as NAP/KIN or THEIR/THERE, is left out too. In
-  any list each of its parts counts as a word, so DANGER/SM rules out GARDEN.
+- A spelling word with other punctuation inside, such as NAP/KIN or THEIR/THERE, is left out too.
+- A message names a divided dictionary word's joined letters, such as EARDM for EAR/DM, only if no
+  other anagram is listed.
 - In any list, two or more hyphens in a row count as a dash, so DANGER--A rules out GARDEN too.
   A message shows them as they were typed.
 - Numbering, bullets, brackets, hyphens and other punctuation around a word are ignored, and so is a
@@ -68,8 +69,9 @@ Rule 12 forbids leaving them out. So they keep their plain scramble, with no und
 - Circles are spread as evenly over the chosen words as their letters allow.
 - If the circles would spell the answer in reading order, the words are listed in reverse. They may
   still spell it, as when the answer is the sheet's only word.
-- Letter pairs are learned from the dictionary alone. Runs of three vowels or consonants are avoided
-  too, where the vowels are A, E, I, O, U and Y, with or without accents.
+- Letter pairs are learned from the dictionary alone, and from a divided word's parts. Runs of three
+  vowels or consonants are avoided too, where the vowels are A, E, I, O, U and Y, with or without
+  accents.
 - With `--hint`, a scramble begins with its word's first letter, unless all the word's other letters
   are the same. There's no message about such a word.
 - The instructions of a hinted sheet explain the underline, even if no word could have one.

@@ -74,6 +74,9 @@ that it doesn't replace that one:
   separate its words, so that a list can be typed on one line.
 - Spaces always separate the dictionary's words. The sample dictionary has only about 1,200 words.
   It knows only the anagrams that you list, so use a full one for a class.
+- In all three lists, a word with punctuation inside counts both by all its letters together and by
+  each part. So `dan·ger` and a spell checker's `danger/SM` both rule out GARDEN, and `ear/DM` rules
+  out DREAM, though EARDM isn't a word.
 - It exits with 1 if the words can't make a puzzle or it gave up, 2 for a bad option or list, and 3
   if it can't save or print.
 

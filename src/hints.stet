@@ -3,6 +3,7 @@ import random
 import ./pairs { Pairs }
 import ./puzzle { NoPuzzle, Puzzle, Request, Row, is_fair }
 import ./scramble { can_scramble, scramble }
+import ./words { parts_of }
 
 // The word has two different letters after its first, which GO and EGG don't.
 spec fn has_room_for_hint(word: [Char]) -> Bool {
@@ -45,7 +46,7 @@ pub fn make(request: Request) -> Puzzle {
   claim never panics except ["deep recursion", Pairs.learn, pairs.is_vowel, prelude.Slice.sum]
 
   var hinted = puzzle.make(request), rng = random.new(request.seed)
-  letter_pairs = Pairs.learn(request.dictionary_parts())
+  letter_pairs = Pairs.learn(parts_of(request.dictionary))
   for edit row in hinted.rows {
     // A word such as GO or EGG keeps its plain scramble, since a hinted one would spell it out.
     if can_scramble(row.word[1..]) {

@@ -236,6 +236,18 @@ test "the review list rules out anagrams, even when none of its words is needed"
   })
 }
 
+test "a divided dictionary word's joined letters are named only if no other anagram is listed"
+    with scenarios {
+  with_tool(() => {
+    write_file("review", "armed\n")
+    (dictionary, options) = each(("ear/DM\narmed/S\n", ""), ("ear/DM\n", "--review review"))
+    expect run_on("dream\ngo\n", "Go", dictionary, options) == CommandResult {
+      stdout: "OG  (G)(O)\n",
+      stderr: "left out DREAM: its letters also spell ARMED\n",
+    }
+  })
+}
+
 const go_up = "PU  (U)(P) *\nOG  (G)(O)\n"
 
 test "as few review words as possible fill in the missing letters, and are starred" with scenarios {

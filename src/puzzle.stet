@@ -7,7 +7,7 @@ import ./pairs { Pairs }
 import ./screening { LeftOut, usable_words }
 import ./scramble { can_scramble, scramble }
 import ./shares { Gift, Shares }
-import ./words { Entry, Word, has_no_repeats, total_of }
+import ./words { Entry, Word, has_no_repeats, parts_of, total_of }
 
 pub type WordCount = Int where it >= 1, "must be at least 1"
 
@@ -55,12 +55,29 @@ pub fn Request.listed(self) -> List<Word> {
     any entry in entries { entry.letters == word or entry.parts.has(word) }
   }
 
-  words_in(@spelling) + @dictionary_parts() + words_in(@review)
+  // A message names the first anagram that's listed, and ARMED says more than the EARDM of EAR/DM.
+  words_in(@spelling) + parts_of(@dictionary) + words_in(@review) + rejoined(@dictionary)
 }
 
-pub fn Request.dictionary_parts(self) -> List<Word> { @dictionary.flat_map(entry => entry.parts) }
+// Returns all the letters of each entry that punctuation divides.
+fn rejoined(entries: [Entry]) -> List<Word> {
+  claim every entry in entries { entry.parts.has(entry.letters) or result.has(entry.letters) }
+  claim every word in result {
+    any entry in entries { entry.letters == word }
+  }
+
+  entries.filter(entry => not entry.parts.has(entry.letters)).map(entry => entry.letters)
+}
 
 fn words_in(entries: [Entry]) -> List<Word> {
+  claim every entry in entries {
+    result.has(entry.letters) and every part in entry.parts { result.has(part) }
+  }
+
+  claim every word in result {
+    any entry in entries { entry.letters == word or entry.parts.has(word) }
+  }
+
   divided = entries.flat_map(entry => entry.parts.filter(part => part != entry.letters))
   entries.map(entry => entry.letters) + divided
 }
@@ -208,7 +225,7 @@ pub fn make(request: Request) -> Puzzle {
     fail NoPuzzle { obstacle, left_out: both.left_out }
   }
 
-  var rows = rows_for(shares, first_review, Pairs.learn(request.dictionary_parts()), edit rng)
+  var rows = rows_for(shares, first_review, Pairs.learn(parts_of(request.dictionary)), edit rng)
   arrange(edit rows, request.answer, edit rng)
   is_settled = rows.count(row => row.is_review) <= least_review
   Puzzle { rows, left_out: screened.left_out, is_settled }

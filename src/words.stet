@@ -18,6 +18,8 @@ pub fn Entry.has_only_letters(self) -> Bool { @text.char_count() == @letters.siz
 // Returns true for an entry of several words, such as ICE CREAM or WEEK 3.
 pub fn Entry.is_phrase(self) -> Bool { @text.has(' ') }
 
+pub fn parts_of(entries: [Entry]) -> List<Word> { entries.flat_map(entry => entry.parts) }
+
 pub spec fn has_no_repeats(list: [Word]) -> Bool {
   every i in 0..list.size {
     every j in 0..i { list[j] != list[i] }

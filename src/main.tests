@@ -219,6 +219,25 @@ test "a dictionary word with syllable marks rules out its anagram" with scenario
   })
 }
 
+test "a stress mark doesn't hide an anagram" with scenarios {
+  with_tool(() => {
+    expect run_on("garden\ngo\n", "Go!", dictionary: "ˈdan-ger\n") == CommandResult {
+      stdout: "OG  (G)(O)\n",
+      stderr: "left out GARDEN: its letters also spell DANGER\n",
+    }
+  })
+}
+
+fn character_note(word: Str) -> Text { "left out {word}: it has a character that isn't a letter\n" }
+
+test "a stress mark gets no box" with scenarios {
+  with_tool(() => {
+    expect run_on("ˈgo\nbeˈgin\n", each("Go!", "ˈGo!"))
+      == CommandResult { stdout: "OG  (G)(O)\n", stderr: character_note("BEˈGIN") }
+    expect read_file("out/worksheet.svg")?.count("<circle") == 4
+  })
+}
+
 fn run_reviewing(spelling: Str, review: Str, answer: Str, options: Str = "") -> CommandResult {
   write_file("words", spelling)
   write_file("review", review)

@@ -25,7 +25,7 @@ test "a word with an anagram in either list isn't used" {
   expect words_of(make(request_for("listen lemon melon tent", "silent", "net"))) == ["TENT"]
 }
 
-const marks: List<Text> = ["·", "•", "‧", "*", ".", "/", "|", "-", "'"]
+const marks: List<Text> = ["·", "•", "‧", "*", ".", "/", "|", "-", "'", "ˈ", "ˌ", "ʹ"]
 
 // Puts marks at random before, between and after the word's letters.
 fn with_marks(word: Str, choices: [Text], edit rng: Rng) -> Text {

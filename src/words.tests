@@ -109,6 +109,22 @@ fn readings(entries: [Entry]) -> List<(List<Text>, Bool, Bool)> {
   })
 }
 
+test "in a list or an answer, a stress mark is read as other punctuation is" (pieces: List<Piece>) {
+  mark = each("\u{2c8}", "\u{2cc}", "\u{2b9}")
+  list = each("/", "nap/") + pieces.map(piece => piece.text).join("")
+  marked = list.replace("/", mark)
+  expect readings(parse_list(marked)) == readings(parse_list(list))
+  expect readings(parse_spelling_list(marked)) == readings(parse_spelling_list(list))
+  expect cells_of(marked)
+    == cells_of(list).map(cell => if cell == :sign("/") { Cell.sign(mark) } else { cell })
+}
+
+test "a letter that looks like a mark is still a letter" {
+  word = each("Hawaiʻi", "コーヒー")
+  expect parse_list(word)[0].letters == unicode.upper(word).char_list()
+  expect letters_of(word) == unicode.upper(word).char_list()
+}
+
 test "one hyphen joins a word" {
   expect parse_list("x{each(HyphenKind.all).text}ray")[0].parts == [letters_of("xray")]
 }

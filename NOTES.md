@@ -10,8 +10,9 @@ Rule 12 forbids leaving them out. So they keep their plain scramble, with no und
 2. Every word on the sheet is from my spelling list or my review list, is there once, and has a
    circled letter. Exactly those that aren't spelling words are starred.
 3. A word that has another anagram in any of my three lists is never used, even where that anagram
-   is inside a phrase.
-4. A scramble has exactly its word's letters, and is never a word in any of my lists.
+   is inside a phrase, or has syllable or stress marks.
+4. A scramble has exactly its word's letters, and is never a word in any of my lists, whatever
+   syllable or stress marks it has there.
 5. If my words can make a puzzle, I get one. If they can't, I'm told why, and the reason is true. If
    my `--max-words` takes more than my `--max-steps` to settle, I'm told that.
 6. The worksheet's boxes are empty, and the key is that same sheet filled in.

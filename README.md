@@ -77,6 +77,8 @@ that it doesn't replace that one:
 - In all three lists, a word with punctuation inside counts both by all its letters together and by
   each part. So `dan·ger` and a spell checker's `danger/SM` both rule out GARDEN, and `ear/DM` rules
   out DREAM, though EARDM isn't a word.
+- The stress marks ˈ, ˌ and ʹ are punctuation, in the lists and the answer. So `ˈgo` is GO, and
+  `beˈgin` is left out. The ʻ of `Hawaiʻi` and the ー of `コーヒー` are letters.
 - It exits with 1 if the words can't make a puzzle or it gave up, 2 for a bad option or list, and 3
   if it can't save or print.
 

@@ -77,8 +77,10 @@ pub fn letters_of(text: Str) -> Word {
 
 fn only_letters(text: Str) -> Word { text.char_list().filter(is_letter) }
 
-// Unicode calls one of the apostrophes a letter, but it doesn't get a box.
-fn is_letter(c: Char) -> Bool { unicode.is_letter(c) and not is_apostrophe(c) }
+// Unicode calls the stress marks and one of the apostrophes letters, but they don't get boxes.
+fn is_letter(c: Char) -> Bool {
+  unicode.is_letter(c) and not is_apostrophe(c) and not is_stress_mark(c)
+}
 
 pub fn is_right_to_left(letter: Char) -> Bool {
   unicode.script(letter) is :hebrew | :arabic | :syriac | :thaana | :nko | :adlam
@@ -89,6 +91,8 @@ fn has_letter(text: Str) -> Bool { text.chars.any(is_letter) }
 fn has_digit(text: Str) -> Bool { text.chars.any(unicode.is_digit) }
 
 fn is_apostrophe(c: Char) -> Bool { c is '\'' | '’' | '‘' | '´' | '`' | 'ʼ' | '′' | '＇' }
+
+fn is_stress_mark(c: Char) -> Bool { c is 'ˈ' | 'ˌ' | 'ʹ' }
 
 fn is_hyphen(c: Char) -> Bool { c is '-' | '‐' | '‑' }
 

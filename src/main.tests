@@ -228,6 +228,13 @@ test "a stress mark doesn't hide an anagram" with scenarios {
   })
 }
 
+test "a word with marks rules out its anagram when it's joined to another" with scenarios {
+  with_tool(() => {
+    expect run_on("garden\n", "Red", dictionary: each("dan·ger/SM\n", "danˈger--a peril\n"))
+      == no_puzzle("left out GARDEN: its letters also spell DANGER\n", "D, E, R")
+  })
+}
+
 fn character_note(word: Str) -> Text { "left out {word}: it has a character that isn't a letter\n" }
 
 test "a stress mark gets no box" with scenarios {

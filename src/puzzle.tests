@@ -25,7 +25,7 @@ test "a word with an anagram in either list isn't used" {
   expect words_of(make(request_for("listen lemon melon tent", "silent", "net"))) == ["TENT"]
 }
 
-const marks: List<Text> = ["·", "•", "‧", "*", ".", "/", "|", "-", "'", "ˈ", "ˌ", "ʹ"]
+const marks: List<Text> = ["·", "•", "‧", "*", ".", "|", "-", "'", "ˈ", "ˌ", "ʹ"]
 
 // Puts marks at random before, between and after the word's letters.
 fn with_marks(word: Str, choices: [Text], edit rng: Rng) -> Text {
@@ -46,8 +46,15 @@ fn expect_counts_as_danger(entry: Str) {
 
 test "a word rules out its anagrams, whichever list has it and whatever its marks" (seed: u32) {
   var rng = random.new(seed)
-  word = with_marks("danger", marks, edit rng)
+  word = with_marks("danger", marks + ["/"], edit rng)
   expect_counts_as_danger(each(word, "1.{word}", "no {word} here"))
+}
+
+test "marks don't hide a word that other punctuation joins to another" (seed: u32) {
+  var rng = random.new(seed)
+  word = with_marks("danger", marks, edit rng)
+  other = with_marks("peril", marks, edit rng)
+  expect_counts_as_danger(each("{word}/SM", "{other}/{word}", "{word}--{other} here", "{word}(n.)"))
 }
 
 test "it names the letters that the usable words lack" {

@@ -79,6 +79,8 @@ that it doesn't replace that one:
   out DREAM, though EARDM isn't a word.
 - The stress marks ˈ, ˌ and ʹ are punctuation, in the lists and the answer. So `ˈgo` is GO, and
   `beˈgin` is left out. The ʻ of `Hawaiʻi` and the ー of `コーヒー` are letters.
+- A word also counts by the parts that it would have without its stress marks and its `·`, `•`, `‧`,
+  `*`, `.` and `|`. So `dan·ger/SM` rules out GARDEN, but `dan/ger/SM` doesn't.
 - It exits with 1 if the words can't make a puzzle or it gave up, 2 for a bad option or list, and 3
   if it can't save or print.
 

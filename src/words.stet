@@ -94,6 +94,10 @@ fn is_apostrophe(c: Char) -> Bool { c is '\'' | '’' | '‘' | '´' | '`' | 'ʼ
 
 fn is_stress_mark(c: Char) -> Bool { c is 'ˈ' | 'ˌ' | 'ʹ' }
 
+fn may_divide_syllables(c: Char) -> Bool {
+  is_stress_mark(c) or c is '·' | '•' | '‧' | '*' | '.' | '|'
+}
+
 fn is_hyphen(c: Char) -> Bool { c is '-' | '‐' | '‑' }
 
 // Digits and marks count, so that "2nd" stays whole and isn't read as the word ND. So does U+FFFD,
@@ -161,18 +165,29 @@ fn parse_entry(written: Str) -> Entry? {
 // Drops what's around a word, as in `1."CAT"`. Punctuation inside one stays, since there's no
 // telling whether it divides two words, as in THEIR/THERE, or two syllables, as in NAP/KIN.
 fn parse_word(written: Str) -> Entry? {
-  dashed = with_dashes(written)
-  pieces = unicode
-    .split_where(dashed, c => not is_in_word(c))
-    .map(piece => unquoted(unicode.trim_where(piece, is_hyphen)))
-    .filter(piece => has_letter(piece))
+  pieces = pieces_of(written)
   if pieces.is_empty() { return none }
+
+  var parts = pieces.map(only_letters)
+  if pieces.size > 2 {
+    // It may divide both, so DAN·GER/SM also has the parts that DANGER/SM has.
+    unmarked = spell(written.char_list().filter(c => not may_divide_syllables(c)))
+    parts = Set.of(parts + pieces_of(unmarked).map(only_letters)).keys()
+  }
 
   Entry {
     text: if pieces.size == 1 { pieces[0] } else { written },
     letters: only_letters(written),
-    parts: pieces.map(only_letters),
+    parts,
   }
+}
+
+fn pieces_of(written: Str) -> List<Text> {
+  dashed = with_dashes(written)
+  unicode
+    .split_where(dashed, c => not is_in_word(c))
+    .map(piece => unquoted(unicode.trim_where(piece, is_hyphen)))
+    .filter(piece => has_letter(piece))
 }
 
 // One hyphen joins a word, but two or more in a row are a typed dash, as in DANGER--A PERIL.

@@ -86,6 +86,7 @@ table Piece  | text: Str {
   number     | "2"
   apostrophe | "'"
   slash      | "/"
+  dot        | "·"
   space      | " "
   new_line   | "\n"
   dash       | "—"
@@ -109,14 +110,14 @@ fn readings(entries: [Entry]) -> List<(List<Text>, Bool, Bool)> {
   })
 }
 
-test "in a list or an answer, a stress mark is read as other punctuation is" (pieces: List<Piece>) {
+test "in a list or an answer, a stress mark is read as a syllable's dot is" (pieces: List<Piece>) {
   mark = each("\u{2c8}", "\u{2cc}", "\u{2b9}")
-  list = each("/", "nap/") + pieces.map(piece => piece.text).join("")
-  marked = list.replace("/", mark)
+  list = each("·", "nap·") + pieces.map(piece => piece.text).join("")
+  marked = list.replace("·", mark)
   expect readings(parse_list(marked)) == readings(parse_list(list))
   expect readings(parse_spelling_list(marked)) == readings(parse_spelling_list(list))
   expect cells_of(marked)
-    == cells_of(list).map(cell => if cell == :sign("/") { Cell.sign(mark) } else { cell })
+    == cells_of(list).map(cell => if cell == :sign("·") { Cell.sign(mark) } else { cell })
 }
 
 test "a letter that looks like a mark is still a letter" {

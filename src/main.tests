@@ -245,6 +245,15 @@ test "a stress mark gets no box" with scenarios {
   })
 }
 
+test "a word with a raised, lowered or wide digit is left out, and shown with it" with scenarios {
+  with_tool(() => {
+    expect run_on("CO₂\n", "Co") == no_puzzle(character_note("CO₂"), "C, O")
+    expect run_on("cm²\n", "Cm") == no_puzzle(character_note("CM²"), "C, M")
+    expect run_on("{each("１．", "①")}go\n２nd\n", "Go!")
+      == CommandResult { stdout: "OG  (G)(O)\n", stderr: character_note("２ND") }
+  })
+}
+
 fn run_reviewing(spelling: Str, review: Str, answer: Str, options: Str = "") -> CommandResult {
   write_file("words", spelling)
   write_file("review", review)

@@ -57,6 +57,10 @@ test "marks don't hide a word that other punctuation joins to another" (seed: u3
   expect_counts_as_danger(each("{word}/SM", "{other}/{word}", "{word}--{other} here", "{word}(n.)"))
 }
 
+test "a word with a raised digit rules out its anagrams" {
+  expect_counts_as_danger(each("danger¹", "¹dan·ger", "danger¹/SM"))
+}
+
 test "it names the letters that the usable words lack" {
   expect make(request_for("zoo lemon", "melon", "ooze oil")) fails NoPuzzle {
     obstacle: :lacks_letters(['E', 'I', 'L', 'O']),

@@ -126,6 +126,28 @@ test "a letter that looks like a mark is still a letter" {
   expect letters_of(word) == unicode.upper(word).char_list()
 }
 
+// Unicode doesn't count the raised, lowered or Ethiopic digits among its decimal ones.
+fn every_digit() -> List<Char> {
+  decimal =
+    List.filled_by(0x20000, i => i).filter_map(code => Char.of(u32(code))).filter(unicode.is_digit)
+  decimal + "⁰¹²³⁴⁵⁶⁷⁸⁹₀₁₂₃₄₅₆₇₈₉፩፪፫፬፭፮፯፰፱".char_list()
+}
+
+test "every digit, wherever it is in an entry, is read as 2 is, and shown as it was typed" {
+  list = "co2\n2nd\nh2o\n2.go\n2) go\ngo(2)\ngo 2\ngo-2\ngo–2\n'go2'\ngo2/SM\n22\n"
+  for digit in every_digit() {
+    typed = list.replace("2", "{digit}")
+    expect readings(parse_list(typed)) == readings(parse_list(list))
+    expect readings(parse_spelling_list(typed)) == readings(parse_spelling_list(list))
+    expect spelling_texts(typed) == spelling_texts(list).map(text => text.replace("2", "{digit}"))
+  }
+}
+
+test "a number that has its own circle, brackets or full stop is numbering" {
+  number = each("①", "⑳", "❶", "⑴", "⒈", "㈠")
+  expect spelling_texts("{number}go\nup {number}") == ["GO", "UP"]
+}
+
 test "one hyphen joins a word" {
   expect parse_list("x{each(HyphenKind.all).text}ray")[0].parts == [letters_of("xray")]
 }

@@ -33,6 +33,9 @@ Rule 12 forbids leaving them out. So they keep their plain scramble, with no und
   É can't supply an E.
 - A spelling word with an apostrophe, a hyphen or a digit is left out, since boxes would misspell
   it. In any list such a word still counts by its letters, so IT'S rules out SIT.
+- In the lists, a digit of any script, or a raised or lowered one, counts as 0 to 9 do, and a message
+  shows it as it was typed. So CO₂ is left out, and DANGER¹ rules out GARDEN. A script's numerals
+  count even if they aren't decimal, as Ethiopic's aren't. ①, ½ and Ⅳ aren't digits.
 - A spelling word with other punctuation inside, such as NAP/KIN or THEIR/THERE, is left out too.
 - A message names a divided dictionary word's joined letters, such as EARDM for EAR/DM, only if no
   other anagram is listed.

@@ -88,7 +88,14 @@ pub fn is_right_to_left(letter: Char) -> Bool {
 
 fn has_letter(text: Str) -> Bool { text.chars.any(is_letter) }
 
-fn has_digit(text: Str) -> Bool { text.chars.any(unicode.is_digit) }
+fn has_digit(text: Str) -> Bool { text.chars.any(is_digit) }
+
+// Some scripts' digits, such as Ethiopic's, aren't decimal. Numbering such as ① has no script.
+fn is_digit(c: Char) -> Bool {
+  unicode.is_digit(c)
+    or c is '⁰' | '¹' | '²' | '³' | '⁴'..='⁹' | '₀'..='₉'
+    or (unicode.category(c) is :other_number and unicode.script(c) is not :common)
+}
 
 fn is_apostrophe(c: Char) -> Bool { c is '\'' | '’' | '‘' | '´' | '`' | 'ʼ' | '′' | '＇' }
 
@@ -106,7 +113,7 @@ fn is_in_word(c: Char) -> Bool {
   is_letter(c)
     or is_apostrophe(c)
     or is_hyphen(c)
-    or c.is_digit()
+    or is_digit(c)
     or c == '\u{fffd}'
     or unicode.category(c).label.starts_with("M")
 }

@@ -554,6 +554,18 @@ test "the title, the riddle and the lists may have any script" with scenarios {
   })
 }
 
+test "a Hebrew title and riddle read from right to left on both pages" with scenarios {
+  with_tool(() => {
+    title = "חידה"
+    riddle = "איך אומרים bear בעברית?"
+    expect run_on("go\n", "Up", options: "-t {title} -r '{riddle}' -a Go!")
+      == CommandResult { stdout: "OG  (G)(O)\n" }
+    svg = read_file(each("out/worksheet.svg", "out/key.svg")) else panic("both are saved")
+    expect read_page(svg).labels.filter(label => label.is_right_to_left).map(label => label.text)
+      == [title, riddle]
+  })
+}
+
 test "a dictionary with a line of UTF-16 is refused" with scenarios {
   with_tool(() => {
     write_file("words", "garden")

@@ -21,7 +21,7 @@ fn Area.overlaps(self, other: Area) -> Bool {
 pub data LetterBox { area: Area, is_circled: Bool = false, letter: Text = "" }
 
 // In `text`, whatever is underlined is in brackets, as in "[C]TA".
-pub data Label { area: Area, text: Text, is_scramble: Bool }
+pub data Label { area: Area, text: Text, is_scramble: Bool, is_right_to_left: Bool }
 
 pub data Page {
   boxes: List<LetterBox> = [],
@@ -135,23 +135,36 @@ fn Page.add_text(edit self, frame: Frame, tag: Str, marked: Str) {
     expect box.area.contains(area)
     box.letter.add(text)
   } else if not text.is_blank() {
-    @labels.push(Label { area, text, is_scramble: class == "scramble" })
+    is_right_to_left = attribute(tag, "direction") == "rtl"
+    @labels.push(Label { area, text, is_scramble: class == "scramble", is_right_to_left })
   }
 }
 
 // Bold Arial's widths in thousandths of the size, as a browser measured them. Helvetica's match.
 const bold_widths: List<(Int, Text)> = [
+  (224, "י"),
   (238, "'"),
+  (272, "ו"),
   (278, " ,./I\\ijlÍ’"),
   (280, "|"),
   (333, "!()-:;[]`ft¡"),
   (389, "*r\{}"),
   (474, "\""),
   (500, "z“”"),
+  (537, "ך"),
+  (546, "ד"),
   (556, "#$0123456789J_aceksvxyé–"),
+  (564, "ר"),
+  (578, "ב"),
   (584, "+<=>^~×"),
   (611, "?FLTZbdghnopquñß¿"),
+  (626, "ע"),
+  (653, "הח"),
+  (657, "ת"),
+  (664, "ם"),
   (667, "EPSVXYÉ"),
+  (668, "א"),
+  (679, "מ"),
   (722, "&ABCDHKNRUÑ"),
   (737, "©"),
   (778, "GOQw"),

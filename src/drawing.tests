@@ -20,6 +20,17 @@ test "a paragraph wraps, and reports a word that's too wide" {
   expect paragraph("w".repeat(20), 10.0, 120.0).width == 200.0
 }
 
+test "Hebrew, Arabic, Syriac, Thaana, N'Ko and Adlam run from right to left" {
+  letter = each('\u{5d0}', '\u{645}', '\u{710}', '\u{780}', '\u{7ca}', '\u{1e922}')
+  source = Html.join(paragraph("1. {letter}\nbear?", 10.0, 500.0).parts).xml()
+  expect source.count(`direction="rtl"`) == 2
+}
+
+test "Mandaic, and a right-to-left script's digits and punctuation, don't set a direction" {
+  text = each("\u{840}", "\u{663} bears", "\u{61f}", "")
+  expect not Html.join(paragraph(text, 10.0, 500.0).parts).xml().contains("direction")
+}
+
 test "a narrow character has an emoji's width when it's drawn as one" {
   expect paragraph(each("1\u{fe0f}\u{20e3}", "❤\u{fe0f}"), 10.0, 120.0).width >= 12.5
 }

@@ -228,6 +228,35 @@ test "any mix of sizes stays apart and on the page" (seed: u32) {
   read_page(Sheet { ..with_stars, is_hinted: true }.svg(:worksheet)).expect_tidy()
 }
 
+// Returns mixed text of up to several lines, and whether its first letter is Hebrew.
+fn mixed_text(edit rng: Rng) -> (Text, Bool) {
+  is_hebrew = rng.below(2) == 0
+  signs = random_text("1.“(\n".char_list(), rng.below(3), 3, edit rng)
+  rest = random_text("אבab2?\n".char_list(), rng.below(30), 8, edit rng)
+  (signs + (if is_hebrew { "א" } else { "a" }) + rest, is_hebrew)
+}
+
+test "every line of a title or riddle is centered, and runs as its first letter does" (seed: u32) {
+  var rng = random.new(seed)
+  (title, riddle) = (mixed_text(edit rng), mixed_text(edit rng))
+  page = read_page(Sheet { ..sample(), title: title.0, riddle: riddle.0 }.svg(each(Version.all)))
+  turned = page.labels.filter(label => label.is_right_to_left)
+  drawn = turned.map(label => label.text).join(" ")
+  hebrew = [title, riddle].filter(text => text.1).map(text => text.0).join(" ")
+  expect drawn.words().list() == hebrew.words().list()
+  for label in turned {
+    expect (label.area.left + label.area.right - 612.0).abs() < 0.02
+  }
+
+  page.expect_tidy()
+}
+
+test "the boxes below a right-to-left riddle run from left to right" {
+  key = read_page(Sheet { ..sample(), title: "חידה", riddle: "איך?" }.svg(:key))
+  expect key.riddle().ends_with(" (F)(O)(R) (U)(S) !")
+  expect key.rows() == ["GROF (F)(R)(O)G", "NSU (S)(U)N"]
+}
+
 // A page that shrank everything to a speck would be tidy too.
 test "twenty words of nine letters get boxes of at least 6 mm" {
   sheet = Sheet { ..sample(), answer: "He was outstanding in his field!", rows: wide_rows(20, 9) }

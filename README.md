@@ -58,6 +58,8 @@ that it doesn't replace that one:
   makes that sheet, and says that there may be one with fewer.
 - Boxes run from left to right, so it refuses an answer that has a letter of the Hebrew, Arabic,
   Syriac, Thaana, N'Ko or Adlam script. The title, the riddle and the lists may have any script.
+- If the first letter of a title or a riddle is of one of those scripts, every line of it reads from
+  right to left.
 - A word with vowel signs, as in Hindi, is left out. A long riddle without spaces, as in Chinese,
   isn't wrapped, and shrinks the answer's boxes with it.
 - Keeping rude fragments out of scrambles is a best effort, from a short list that you can't add to.

@@ -2,6 +2,7 @@
 import markup
 import unicode
 import unicode/wrapping
+import ./words
 
 // The markup's origin is its top left corner. Sizes are in points.
 pub data Drawing { width: F64, height: F64, parts: List<Html> = [] }
@@ -56,17 +57,28 @@ pub fn flow(items: [Drawing], max_width: F64, gap: F64, line_gap: F64) -> Drawin
 }
 
 // Draws centered lines of text, broken at spaces. A word that's too long makes the drawing wider.
+// The text's first letter decides the direction of every line.
 pub fn paragraph(text: Str, size: F64, max_width: F64, weight: Str = "normal") -> Drawing {
   rows = wrapping.at_spaces(text, max_width, piece => text_width(piece, size))
-  stack(rows.map(row => text_line(row, size, weight)), 0.0)
+  is_right_to_left = words.letters_of(text).first() is some(first) and words.is_right_to_left(first)
+  stack(rows.map(row => text_line(row, size, weight, is_right_to_left)), 0.0)
 }
 
-fn text_line(text: Str, size: F64, weight: Str) -> Drawing {
+fn text_line(text: Str, size: F64, weight: Str, is_right_to_left: Bool) -> Drawing {
   width = text_width(text, size)
-  line: Html = """
-    <text x="{number(width / 2.0)}" y="{number(size)}" font-size="{number(size)}" font-weight="{weight}">{text}</text>
-
+  (x, y) = (number(width / 2.0), number(size))
+  line: Html = if is_right_to_left {
     """
+      <text x="{x}" y="{y}" font-size="{number(size)}" font-weight="{weight}" direction="rtl">{text}</text>
+
+      """
+  } else {
+    """
+      <text x="{x}" y="{y}" font-size="{number(size)}" font-weight="{weight}">{text}</text>
+
+      """
+  }
+
   Drawing { width, height: size * 1.3, parts: [line] }
 }
 

@@ -44,6 +44,16 @@ cmp err hinted_err
 test "$(awk '{ print $2 }' hinted)" = "$(awk '{ print $2 }' out)"
 test "$(cut -c 1 hinted)" = "$(awk '{ print $2 }' out | tr -d '()' | cut -c 1)"
 
+# With syllable and stress marks, the dictionary still rules out each word that it did without them.
+head -n 20000 list > spelling
+sed 's/^\(.\)\(.\)/ˈ\1·\2ˌ/' list > marked
+for dictionary in list marked; do
+  "$PROGRAM" -w spelling -d $dictionary -r 'What?' -a 'Field' -o sheet > out 2> err
+  awk '/also spell/ { print $3 }' err | sort > $dictionary.out
+done
+test -s list.out
+test -z "$(comm -23 list.out marked.out)"
+
 # As phrases of two words, or as one huge phrase, none of those words is used.
 paste -d ' ' - - < list > pairs
 paste -s -d ' ' list > phrase

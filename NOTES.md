@@ -1,10 +1,5 @@
 # Notes
 
-## Open question
-Is it all right that words such as GO, EGG and ZOO get no hint? `--hint` was asked to keep each
-word's first letter in place, but then their only order is the word itself, which rule 4 forbids.
-Rule 12 forbids leaving them out. So they keep their plain scramble, with no underline.
-
 ## Rules that must always hold
 1. The circled letters are exactly the letters of the riddle's answer, including repeats.
 2. Every word on the sheet is from my spelling list or my review list, is there once, and has a

@@ -48,7 +48,7 @@ that it doesn't replace that one:
     GAIFREF  (G)I(R)(A)FFE
 
 - A word whose letters after the first are all the same, such as GO, EGG or ZOO, gets no hint, since
-  that would spell it out. It keeps its plain scramble, with no underline.
+  that would spell it out. It keeps its plain scramble, with no underline and no message.
 - Without `--max-words`, it uses as many spelling words as can each give the answer a letter. With
   it, both kinds count, and a sheet always has a spelling word.
 - With hundreds of spelling words and a long answer, a very low `--max-words` is a hard search. It
@@ -83,15 +83,20 @@ that it doesn't replace that one:
   `beˈgin` is left out. The ʻ of `Hawaiʻi` and the ー of `コーヒー` are letters.
 - A word also counts by the parts that it would have without its stress marks and its `·`, `•`, `‧`,
   `*`, `.` and `|`. So `dan·ger/SM` rules out GARDEN, but `dan/ger/SM` doesn't.
+- A number after a dash may be numbering, so `COVID–19`, with an en dash, is read as COVID. A hyphen
+  at a word's start or end is ignored, so `-ing` is read as ING.
+- An apostrophe or a single hyphen doesn't divide a word, so `danger's` and `danger-zone` don't count
+  as DANGER.
+- Capitals don't follow a language's own rules, so Turkish `kilim` is KILIM, and not KİLİM.
 - It exits with 1 if the words can't make a puzzle or it gave up, 2 for a bad option or list, and 3
   if it can't save or print.
 
 ## How sure it is
 
-The proofs are the claims on `make` in src/puzzle.stet and src/hints.stet. They cover making the
-puzzle, but not reading your files, or drawing and printing it. So below, a list means the words
-that were read from it. If a word is misread, a sheet can have a misspelled word or miss an anagram,
-and REVIEWS.md has a case of each.
+The proofs are the claims on `make` in src/puzzle.stet and src/hints.stet, and on `Request.listed`.
+They cover making the puzzle, but not reading your files, or drawing and printing it. So below, a
+list means the entries that were read from it. If a word is misread, a sheet can have a misspelled
+word or miss an anagram, as the limits above and in REVIEWS.md show.
 
 A spelling or review word is *usable* if it isn't a phrase, has only letters, can be put in another
 order, has no anagram in any of the three lists, and has a letter of the answer. A word in both
@@ -100,7 +105,8 @@ lists counts once.
 **Proved** of every puzzle that's made, with or without hints:
 - The circled letters are exactly the answer's, including repeats.
 - Each word is a usable spelling or review word. It appears once, and has a circled letter.
-- No word has another anagram in any of the three lists.
+- No word has another anagram in any of the three lists. An entry of any of them counts both by all
+  its letters together and by each part that was read.
 - Each scramble has exactly its word's letters, and isn't a word in any of the lists.
 - There are at most `--max-words` words, and at least one is a spelling word.
 - A word is marked as a review word just when it isn't a usable spelling word.
@@ -126,13 +132,15 @@ lists counts once.
 memory or stack.
 
 **Only tested:**
-- Reading the options, the lists and the answer. That includes deciding what's a letter, where a
-  word or an entry ends, and what's a phrase and which words it has.
+- Reading the options, the lists and the answer. That includes deciding what's a letter, a digit or
+  a mark, where a word or an entry ends, what's a phrase, and which parts an entry has.
+- That a second `--words`, `--review` or `--dictionary` is refused.
 - The wording of what's printed.
 - That it searches for all of `--max-steps`, and no more, before it gives up or warns that there may
   be fewer review words. The proofs would allow it to stop sooner. The default is enough for
   ordinary riddles with 600 review words, usually within a second.
-- That a right-to-left answer is refused.
+- That a right-to-left answer is refused, and that each line of a right-to-left title or riddle is
+  centered and marked with its direction. Your viewer puts the line's words in order.
 - Which left-out entries are reported, that the words marked as review words get the stars, and that
   the warning about fewer review words is printed.
 - Drawing. The tests read the saved pages back, and compare them with the printed puzzle and the

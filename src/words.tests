@@ -148,6 +148,12 @@ test "a number that has its own circle, brackets or full stop is numbering" {
   expect spelling_texts("{number}go\nup {number}") == ["GO", "UP"]
 }
 
+test "a number after a dash is dropped, and neither a hyphen nor an apostrophe divides a word" {
+  expect texts("COVID–19 -ing") == ["COVID", "ING"]
+  expect parts_of(parse_list("danger's danger-zone")).map(part => spell(part))
+    == ["DANGERS", "DANGERZONE"]
+}
+
 test "one hyphen joins a word" {
   expect parse_list("x{each(HyphenKind.all).text}ray")[0].parts == [letters_of("xray")]
 }

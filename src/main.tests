@@ -31,13 +31,15 @@ test "it says why there's no puzzle" with scenarios {
 
     too_few = "scramble: so few words can't supply the answer's letters: raise --max-words\n"
     expect run_with("-a fun -n 1") == CommandResult { exit_code: 1, stderr: lemon_note + too_few }
+    expect run_on("go\nup\n", "Go up!", options: "-n 1")
+      == CommandResult { exit_code: 1, stderr: too_few }
     expect saved() == (none, none)
   })
 }
 
 test "it says when it gave up, and finds the puzzle with more steps or words" with scenarios {
   with_tool(() => {
-    write_file("words", "abde abc def cd fe")
+    write_file("words", each("abde abc def cd fe", "abde\nabc\ndef\ncd\nfe\n"))
     gave_up = "scramble: gave up looking for so few words: "
       + "raise --max-words, or --max-steps to look for longer\n"
     expect run_with("-a abcdef -n 2 --max-steps 0")
@@ -232,7 +234,24 @@ test "a word with marks rules out its anagram when it's joined to another" with 
   with_tool(() => {
     expect run_on("garden\n", "Red", dictionary: each("dan·ger/SM\n", "danˈger--a peril\n"))
       == no_puzzle("left out GARDEN: its letters also spell DANGER\n", "D, E, R")
+    expect run_on("garden\ngo\n", "Go!", dictionary: "dan·ger/SM\n") == CommandResult {
+      stdout: "OG  (G)(O)\n",
+      stderr: "left out GARDEN: its letters also spell DANGER\n",
+    }
   })
+}
+
+test "a word loses a number after a dash, and a hyphen at its start" with scenarios {
+  with_tool(() => {
+    expect run_on("go–19\n-up\naa\n", "Go up!") == CommandResult {
+      stdout: "PU  (U)(P)\nOG  (G)(O)\n",
+      stderr: "left out AA: its letters have only one order\n",
+    }
+  })
+}
+
+test "an accented letter doesn't supply the plain one" with scenarios {
+  with_tool(() => { expect run_on("café\n", "Face") == no_puzzle("", "E") })
 }
 
 fn character_note(word: Str) -> Text { "left out {word}: it has a character that isn't a letter\n" }
@@ -419,6 +438,12 @@ test "a word that a hint would spell out keeps its plain scramble" (seed: u8) wi
     plain = run_on(word, word, options: "-s {seed}")
     expect plain.exit_code == 0
     expect run_on(word, word, options: "-s {seed} --hint") == plain
+  })
+}
+
+test "there's no message about a word that gets no hint" with scenarios {
+  with_tool(() => {
+    expect run_on("go\n", "Go!", options: "--hint") == CommandResult { stdout: "OG  (G)(O)\n" }
   })
 }
 
@@ -725,7 +750,7 @@ test "the hinted pages show the printed scrambles, with their first letters unde
 test "it exits with 3 if it can't save" with scenarios {
   with_tool(() => {
     write_file("out", "a file is in the way")
-    result = run_with("-a fun")
+    result = if each(false, true) { run_on("go\n", "Go!") } else { run_with("-a fun") }
     expect result.exit_code == 3 and result.stdout == ""
   })
 }

@@ -2,6 +2,7 @@
 import cli
 import io
 import system
+import ./characters
 import ./hints
 import ./puzzle { Request, Row, WordCount }
 import ./report
@@ -43,7 +44,7 @@ type Riddle = Text where not it.is_blank(), "is blank"
 
 type Answer = Text
   where not words.letters_of(it).is_empty(), "has no letters",
-    not words.letters_of(it).any(words.is_right_to_left),
+    not words.letters_of(it).any(characters.is_right_to_left),
     "letters written right to left aren't supported"
 
 type StepCount = Int where it >= 0, "can't be negative"

@@ -2,6 +2,7 @@
 import random { Rng }
 import unicode
 import server/scenarios { CommandResult, check_concurrent, read_file, run_command, write_file }
+import ./characters
 import ./page_reader { read_page }
 
 fn with_tool(scene: fn()) {
@@ -59,7 +60,7 @@ test "a word with punctuation inside is left out whole, and no piece of it is us
     result = run_with("-a 'No'")
     expect result.exit_code == 1 and result.stdout == ""
     expect result.stderr.lines()[0]
-      == "left out {words.capitals(word)}: it has a character that isn't a letter"
+      == "left out {characters.capitals(word)}: it has a character that isn't a letter"
   })
 }
 

@@ -1,5 +1,9 @@
 // Reads the words of a list, in the form in which they go into boxes.
 import unicode
+import ./characters {
+  capitals, ends_entry, has_digit, has_letter, is_apostrophe, is_hyphen, is_in_word, is_letter,
+  is_separator, may_divide_syllables,
+}
 
 // A word's letters, in capitals, one for each box.
 pub type Word = List<Char>
@@ -45,13 +49,6 @@ pub fn spell(letters: [Char]) -> Text {
   text
 }
 
-// Returns the text in capitals, with accents joined to their letters and without invisible
-// characters, so that words which look alike compare equal.
-pub fn capitals(text: Str) -> Text {
-  visible = text.char_list().filter(c => not unicode.is_default_ignorable(c))
-  unicode.nfc(unicode.upper(spell(visible)))
-}
-
 // One place in a written answer. A sign is anything but a letter, such as a digit or a whole emoji.
 pub type Cell = letter(Char) | sign(Text)
 
@@ -76,55 +73,6 @@ pub fn letters_of(text: Str) -> Word {
 }
 
 fn only_letters(text: Str) -> Word { text.char_list().filter(is_letter) }
-
-// Unicode calls the stress marks and one of the apostrophes letters, but they don't get boxes.
-fn is_letter(c: Char) -> Bool {
-  unicode.is_letter(c) and not is_apostrophe(c) and not is_stress_mark(c)
-}
-
-pub fn is_right_to_left(letter: Char) -> Bool {
-  unicode.script(letter) is :hebrew | :arabic | :syriac | :thaana | :nko | :adlam
-}
-
-fn has_letter(text: Str) -> Bool { text.chars.any(is_letter) }
-
-fn has_digit(text: Str) -> Bool { text.chars.any(is_digit) }
-
-// Some scripts' digits, such as Ethiopic's, aren't decimal. Numbering such as ① has no script.
-fn is_digit(c: Char) -> Bool {
-  unicode.is_digit(c)
-    or c is '⁰' | '¹' | '²' | '³' | '⁴'..='⁹' | '₀'..='₉'
-    or (unicode.category(c) is :other_number and unicode.script(c) is not :common)
-}
-
-fn is_apostrophe(c: Char) -> Bool { c is '\'' | '’' | '‘' | '´' | '`' | 'ʼ' | '′' | '＇' }
-
-fn is_stress_mark(c: Char) -> Bool { c is 'ˈ' | 'ˌ' | 'ʹ' }
-
-fn may_divide_syllables(c: Char) -> Bool {
-  is_stress_mark(c) or c is '·' | '•' | '‧' | '*' | '.' | '|'
-}
-
-fn is_hyphen(c: Char) -> Bool { c is '-' | '‐' | '‑' }
-
-// Digits and marks count, so that "2nd" stays whole and isn't read as the word ND. So does U+FFFD,
-// which stands for a letter that an editor lost.
-fn is_in_word(c: Char) -> Bool {
-  is_letter(c)
-    or is_apostrophe(c)
-    or is_hyphen(c)
-    or is_digit(c)
-    or c == '\u{fffd}'
-    or unicode.category(c).label.starts_with("M")
-}
-
-fn ends_line(c: Char) -> Bool { c is '\n'..='\r' | '\u{85}' | '\u{2028}' | '\u{2029}' }
-
-fn ends_entry(c: Char) -> Bool {
-  ends_line(c) or c is '\t' | ',' | ';' | '，' | '；' | '、' | '､' | '،' | '؛'
-}
-
-fn is_separator(c: Char) -> Bool { c.is_space() or ends_entry(c) }
 
 // Returns the list's words in order, with any repeats.
 pub fn parse_list(list: Str) -> List<Entry> {

@@ -1,3 +1,5 @@
+import ./characters { capitals }
+
 fn texts(list: Str) -> List<Text> { parse_list(list).map(entry => entry.text) }
 
 test "words are split at lines, spaces and commas, and lose what's around them" {

@@ -1,5 +1,7 @@
 import random
-import ./words { letters_of, parse_list, spell }
+import ./cells { letters_of }
+import ./lists { parse_list }
+import ./words { spell }
 
 // Returns the chosen review words, and how many are known to be needed.
 fn reviewed(

@@ -1,5 +1,7 @@
 import random
-import ./words { letters_of, spell }
+import ./cells { letters_of }
+import ./lists { parse_list }
+import ./words { spell }
 
 fn found(list: Str, answer: Str, max_words: Size, max_steps: Int = 1000) -> List<Size>? {
   found_among(list, "", answer, max_words, 0, max_steps)
@@ -13,7 +15,7 @@ fn found_among(
   max_review: Size,
   max_steps: Int = 1000,
 ) -> List<Size>? {
-  candidates = words.parse_list("{spelling} {review}").map(entry => entry.letters)
+  candidates = parse_list("{spelling} {review}").map(entry => entry.letters)
   room = Room { words: max_words, review_words: max_review, first_review: spelling.words().count() }
   var steps_left = max_steps
   (try find(candidates, letters_of(answer), room, edit steps_left)).sorted()

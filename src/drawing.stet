@@ -2,8 +2,8 @@
 import markup
 import unicode
 import unicode/wrapping
+import ./cells { letters_of }
 import ./characters
-import ./words
 
 // The markup's origin is its top left corner. Sizes are in points.
 pub data Drawing { width: F64, height: F64, parts: List<Html> = [] }
@@ -61,8 +61,7 @@ pub fn flow(items: [Drawing], max_width: F64, gap: F64, line_gap: F64) -> Drawin
 // The text's first letter decides the direction of every line.
 pub fn paragraph(text: Str, size: F64, max_width: F64, weight: Str = "normal") -> Drawing {
   rows = wrapping.at_spaces(text, max_width, piece => text_width(piece, size))
-  is_right_to_left =
-    words.letters_of(text).first() is some(first) and characters.is_right_to_left(first)
+  is_right_to_left = letters_of(text).first() is some(first) and characters.is_right_to_left(first)
   stack(rows.map(row => text_line(row, size, weight, is_right_to_left)), 0.0)
 }
 

@@ -1,9 +1,9 @@
 // Makes the easier version of a puzzle, whose scrambles begin with their words' first letters.
 import random
+import ./lists { parts_of }
 import ./pairs { Pairs }
 import ./puzzle { NoPuzzle, Puzzle, Request, Row, is_fair }
 import ./scramble { can_scramble, scramble }
-import ./words { parts_of }
 
 // The word has two different letters after its first, which GO and EGG don't.
 spec fn has_room_for_hint(word: [Char]) -> Bool {

@@ -1,6 +1,8 @@
 import random { Rng }
+import ./cells { letters_of }
+import ./lists { parse_list, parse_spelling_list }
 import ./puzzle { Row }
-import ./words { Word, letters_of, parse_list, parse_spelling_list, spell }
+import ./words { Word, spell }
 
 // Short words of few letters are often anagrams, or like GO and EGG.
 fn short_words(count: Int, edit rng: Rng) -> List<Word> {

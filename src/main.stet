@@ -2,13 +2,14 @@
 import cli
 import io
 import system
+import ./cells
 import ./characters
 import ./hints
+import ./lists { Entry }
 import ./puzzle { Request, Row, WordCount }
 import ./report
 import ./screening { LeftOut }
 import ./sheet { Sheet }
-import ./words { Entry }
 
 // Makes a word scramble whose circled letters supply a riddle's answer.
 data Options {
@@ -43,8 +44,8 @@ Options is cli.Cli {
 type Riddle = Text where not it.is_blank(), "is blank"
 
 type Answer = Text
-  where not words.letters_of(it).is_empty(), "has no letters",
-    not words.letters_of(it).any(characters.is_right_to_left),
+  where not cells.letters_of(it).is_empty(), "has no letters",
+    not cells.letters_of(it).any(characters.is_right_to_left),
     "letters written right to left aren't supported"
 
 type StepCount = Int where it >= 0, "can't be negative"
@@ -98,19 +99,19 @@ fn print_left_out(left_out: [LeftOut]) {
 }
 
 fn make_rows(options: Options) -> List<Row> {
-  spelling = read_list(options.words.path(), "--words", words.parse_spelling_list)
+  spelling = read_list(options.words.path(), "--words", lists.parse_spelling_list)
   review = match options.review {
-    some(file) => read_list(file.path(), "--review", words.parse_spelling_list)
+    some(file) => read_list(file.path(), "--review", lists.parse_spelling_list)
     none => List<Entry>()
   }
 
-  dictionary = read_list(options.dictionary.path(), "--dictionary", words.parse_list)
+  dictionary = read_list(options.dictionary.path(), "--dictionary", lists.parse_list)
   request = Request {
     max_words: options.max_words else (spelling.size + review.size),
     spelling,
     review,
     dictionary,
-    answer: words.letters_of(options.answer),
+    answer: cells.letters_of(options.answer),
     max_steps: options.max_steps,
     seed: options.seed,
   }

@@ -4,6 +4,7 @@ import unicode
 import server/scenarios { CommandResult, check_concurrent, read_file, run_command, write_file }
 import ./characters
 import ./page_reader { read_page }
+import ./words { spell }
 
 fn with_tool(scene: fn()) {
   files: List<(Str, [u8])> = [("words", "frog\nlemon\nsun\n"), ("dict", "melon golf for nut us\n")]
@@ -699,7 +700,7 @@ test "a hinted sheet has the plain one's words, order, circles and stars" (seed:
 
 // Hides the letters of "(F)(R)(O)G", as a worksheet does.
 fn blanked(boxes: Str) -> Text {
-  words.spell(boxes.char_list().map(c => if c is 'A'..='Z' { '_' } else { c }))
+  spell(boxes.char_list().map(c => if c is 'A'..='Z' { '_' } else { c }))
 }
 
 test "the saved pages, read back, show the printed puzzle and the answer" (seed: u8)

@@ -1,8 +1,7 @@
-import ./words { letters_of }
+import ./cells { letters_of }
+import ./lists { parse_list }
 
-fn learned(list: Str) -> Pairs {
-  Pairs.learn(words.parse_list(list).map(entry => entry.letters))
-}
+fn learned(list: Str) -> Pairs { Pairs.learn(parse_list(list).map(entry => entry.letters)) }
 
 fn Pairs.prefers(self, easier: Str, harder: Str) -> Bool {
   @awkwardness(letters_of(easier)) < @awkwardness(letters_of(harder))

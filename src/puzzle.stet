@@ -1,13 +1,14 @@
 // Makes a whole puzzle: chooses its words, circles their letters and scrambles them.
 import random { Rng }
 import ./choosing { review_count }
-import ./cover { can_supply, covers, is_choice, needs_reviews, reviews_in, stock }
+import ./cover { can_supply, is_choice, needs_reviews, reviews_in, stock }
 import ./lexicon { Lexicon, has_one_reading }
+import ./lists { Entry, parts_of }
 import ./pairs { Pairs }
-import ./screening { LeftOut, usable_words }
 import ./scramble { can_scramble, scramble }
+import ./screening { LeftOut, usable_words }
 import ./shares { Gift, Shares }
-import ./words { Entry, Word, has_no_repeats, parts_of, total_of }
+import ./words { Word, has_no_repeats, total_of }
 
 pub type WordCount = Int where it >= 1, "must be at least 1"
 

@@ -1,4 +1,6 @@
-import ./words { letters_of, parse_list, parse_spelling_list, spell }
+import ./cells { letters_of }
+import ./lists { parse_list, parse_spelling_list }
+import ./words { spell }
 
 fn request_for(
   spelling: Str,

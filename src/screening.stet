@@ -1,7 +1,8 @@
 // Decides which spelling and review words may go on a sheet.
 import ./lexicon { Lexicon, has_one_reading }
+import ./lists { Entry }
 import ./scramble { can_scramble }
-import ./words { Entry, Word, has_no_repeats, spell }
+import ./words { Word, has_no_repeats, spell }
 
 pub type Reason = phrase | has_anagram(Word) | not_only_letters | one_order | nothing_to_give
 

@@ -1,4 +1,5 @@
-import ./words { letters_of, parse_list }
+import ./cells { letters_of }
+import ./lists { parse_list }
 
 test "each word is kept once, or left out once with its reason" {
   spelling = parse_list("listen tent don't TENT tt cow Listen net")

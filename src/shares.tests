@@ -1,8 +1,10 @@
 import random
-import ./words { letters_of, spell }
+import ./cells { letters_of }
+import ./lists { parse_list }
+import ./words { spell }
 
 fn shared_out(list: Str, answer: Str, max_words: Size = 99, review: Str = "") -> List<Text> {
-  candidates = words.parse_list("{list} {review}").map(entry => entry.letters)
+  candidates = parse_list("{list} {review}").map(entry => entry.letters)
   letters = letters_of(answer)
   var shares = Shares(candidates, letters, List.filled_by(candidates.size, word => word))
   shares.spread(max_words, list.words().count())

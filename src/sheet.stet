@@ -1,6 +1,7 @@
 // Draws a puzzle on one page, as the pupil's worksheet or the teacher's key.
 import markup
 import unicode
+import ./cells { cells_of }
 import ./drawing { Drawing, flow, number, paragraph, stack }
 import ./puzzle { Row }
 import ./words { spell }
@@ -163,7 +164,7 @@ fn riddle_panel(riddle: Str, answer: Str, version: Version) -> Drawing {
 
 // Letters get circled boxes. Anything else, such as punctuation, is printed as it is.
 fn answer_word(word: Str, version: Version) -> Drawing {
-  side_by_side(words.cells_of(word).map(cell => match cell {
+  side_by_side(cells_of(word).map(cell => match cell {
     :letter(letter) => letter_box(letter, true, version)
     :sign(sign) => unboxed(sign)
   }))

@@ -1,6 +1,6 @@
 import random { Rng }
+import ./cells { letters_of }
 import ./page_reader { LetterBox, measured_chars, read_page }
-import ./words { letters_of }
 
 fn row_of(word: Str, scramble: Str, circled: [Int]) -> Row {
   letters = letters_of(word)

@@ -1,3 +1,4 @@
+import ./cells { Cell, cells_of, letters_of }
 import ./characters { capitals }
 
 fn texts(list: Str) -> List<Text> { parse_list(list).map(entry => entry.text) }

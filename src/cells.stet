@@ -22,6 +22,7 @@ pub fn cells_of(text: Str) -> List<Cell> {
   cells
 }
 
+// Returns the letters of text as it was typed, such as an answer, in capitals and one for each box.
 pub fn letters_of(text: Str) -> Word {
   cells_of(text).filter_map(cell => if cell is :letter(letter) { letter } else { none })
 }

@@ -1,6 +1,6 @@
 import random
 import ./cells { letters_of }
-import ./lists { parse_list }
+import ./lists { parse_dictionary }
 import ./words { spell }
 
 // Returns the chosen review words, and how many are known to be needed.
@@ -12,7 +12,7 @@ fn reviewed(
   max_steps: Int = 1000,
   seed: Int = 1,
 ) -> (Text, Int)? {
-  pool = parse_list("{spelling} {review}").map(entry => entry.letters)
+  pool = parse_dictionary("{spelling} {review}").map(entry => entry.letters)
   first_review = spelling.words().count()
   choice = try choose(pool, first_review, letters_of(answer), max_words, max_steps, seed)
   chosen = choice.chosen.filter(word => word >= first_review).sorted()

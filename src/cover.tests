@@ -1,6 +1,6 @@
 import random
 import ./cells { letters_of }
-import ./lists { parse_list }
+import ./lists { parse_dictionary }
 import ./words { spell }
 
 fn found(list: Str, answer: Str, max_words: Size, max_steps: Int = 1000) -> List<Size>? {
@@ -15,7 +15,7 @@ fn found_among(
   max_review: Size,
   max_steps: Int = 1000,
 ) -> List<Size>? {
-  candidates = parse_list("{spelling} {review}").map(entry => entry.letters)
+  candidates = parse_dictionary("{spelling} {review}").map(entry => entry.letters)
   room = Room { words: max_words, review_words: max_review, first_review: spelling.words().count() }
   var steps_left = max_steps
   (try find(candidates, letters_of(answer), room, edit steps_left)).sorted()

@@ -1,6 +1,6 @@
 import random { Rng }
 import ./cells { letters_of }
-import ./lists { parse_list, parse_spelling_list }
+import ./lists { parse_class_list, parse_dictionary }
 import ./puzzle { Row }
 import ./words { Word, spell }
 
@@ -16,9 +16,9 @@ test "hints change only the scrambles, and never show a listed word" (seed: u32)
   review = short_words(rng.below(6), edit rng)
   dictionary = short_words(5, edit rng)
   request = Request {
-    spelling: parse_spelling_list(spelling.map(word => spell(word)).join("\n")),
-    review: parse_spelling_list(review.map(word => spell(word)).join("\n")),
-    dictionary: parse_list(dictionary.map(word => spell(word)).join("\n")),
+    spelling: parse_class_list(spelling.map(word => spell(word)).join("\n")),
+    review: parse_class_list(review.map(word => spell(word)).join("\n")),
+    dictionary: parse_dictionary(dictionary.map(word => spell(word)).join("\n")),
     answer: short_words(2, edit rng).flat_map(word => word),
     max_words: each(2, 99),
     max_steps: each(Int.max_value(), 0),

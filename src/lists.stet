@@ -22,33 +22,27 @@ pub fn Entry.is_phrase(self) -> Bool { @text.has(' ') }
 
 pub fn parts_of(entries: [Entry]) -> List<Word> { entries.flat_map(entry => entry.parts) }
 
-fn only_letters(text: Str) -> Word { text.char_list().filter(is_letter) }
+// Returns the dictionary's words in order, with any repeats. Spaces always separate them.
+pub fn parse_dictionary(list: Str) -> List<Entry> { entries_in(list, is_separator, parse_word) }
 
-// Returns the list's words in order, with any repeats.
-pub fn parse_list(list: Str) -> List<Entry> {
+// Returns the entries of a spelling or review list in order, with any repeats. A phrase is kept
+// whole, unless it's the only entry, which is taken for a list that's typed on one line.
+pub fn parse_class_list(list: Str) -> List<Entry> {
+  entries = entries_in(list, ends_entry, parse_entry)
+  if entries.size == 1 { parse_dictionary(list) } else { entries }
+}
+
+// Puts the list in capitals, cuts it wherever `is_end` says, and parses what's between the cuts.
+fn entries_in(list: Str, is_end: fn(Char) -> Bool, parse: fn(Str) -> Entry?) -> List<Entry> {
   var entries = List<Entry>()
   for line in list.lines() {
     in_capitals = capitals(line)
-    for written in unicode.split_where(in_capitals, is_separator) {
-      if parse_word(written) is some(entry) { entries.push(entry) }
+    for written in unicode.split_where(in_capitals, is_end) {
+      if parse(written) is some(entry) { entries.push(entry) }
     }
   }
 
   entries
-}
-
-// Returns the spelling list's entries in order, with any repeats. A phrase is kept whole, unless
-// it's the only entry, which is taken for a list that's typed on one line.
-pub fn parse_spelling_list(list: Str) -> List<Entry> {
-  var entries = List<Entry>()
-  for line in list.lines() {
-    in_capitals = capitals(line)
-    for written in unicode.split_where(in_capitals, ends_entry) {
-      if parse_entry(written) is some(entry) { entries.push(entry) }
-    }
-  }
-
-  if entries.size == 1 { parse_list(list) } else { entries }
 }
 
 // Skips the numbering or bullet before the first word. Signs after it, as in `GO *`, don't make a
@@ -62,7 +56,7 @@ fn parse_entry(written: Str) -> Entry? {
   parts = runs.filter_map(parse_word).flat_map(word => [word.letters] + word.parts)
   Entry {
     text: runs[first..].join(" "),
-    letters: only_letters(written),
+    letters: drop_non_letters(written),
     parts: Set.of(parts).keys(),
   }
 }
@@ -73,20 +67,27 @@ fn parse_word(written: Str) -> Entry? {
   pieces = pieces_of(written)
   if pieces.is_empty() { return none }
 
-  var parts = pieces.map(only_letters)
+  var parts = pieces.map(drop_non_letters)
+
+  // Punctuation may divide both syllables and words, so DAN·GER/SM also has the parts that
+  // DANGER/SM has. That takes three pieces. Two could only join into the whole, which is `letters`.
   if pieces.size > 2 {
-    // It may divide both, so DAN·GER/SM also has the parts that DANGER/SM has.
     unmarked = spell(written.char_list().filter(c => not may_divide_syllables(c)))
-    parts = Set.of(parts + pieces_of(unmarked).map(only_letters)).keys()
+    parts = Set.of(parts + pieces_of(unmarked).map(drop_non_letters)).keys()
   }
 
   Entry {
     text: if pieces.size == 1 { pieces[0] } else { written },
-    letters: only_letters(written),
+    letters: drop_non_letters(written),
     parts,
   }
 }
 
+// This only filters, so it's for text that's already in capitals. For text as it was typed, use
+// `cells.letters_of`.
+fn drop_non_letters(in_capitals: Str) -> Word { in_capitals.char_list().filter(is_letter) }
+
+// Cuts the text at punctuation, and returns the pieces that have a letter.
 fn pieces_of(written: Str) -> List<Text> {
   dashed = with_dashes(written)
   unicode

@@ -1,7 +1,7 @@
 import ./cells { Cell, cells_of, letters_of }
 import ./characters { capitals }
 
-fn texts(list: Str) -> List<Text> { parse_list(list).map(entry => entry.text) }
+fn texts(list: Str) -> List<Text> { parse_dictionary(list).map(entry => entry.text) }
 
 test "words are split at lines, spaces and commas, and lose what's around them" {
   expect texts(`1.cat 2)"dog" (fish). •bird* hen(2)`) == ["CAT", "DOG", "FISH", "BIRD", "HEN"]
@@ -16,7 +16,7 @@ test "words that look alike are equal" {
 }
 
 test "a word with other characters stays whole, and is known by its letters" {
-  entries = parse_list("don't x-ray 2nd किताब plain")
+  entries = parse_dictionary("don't x-ray 2nd किताब plain")
   expect entries.map(entry => entry.has_only_letters()) == [false, false, false, false, true]
   expect entries[0].letters == letters_of("dont")
 }
@@ -26,7 +26,7 @@ test "a word isn't cut short where a letter was lost" {
 }
 
 test "any text gives only words of letters" (list: Text) {
-  for entry in parse_list(list) {
+  for entry in parse_dictionary(list) {
     expect not entry.letters.is_empty() and entry.letters.all(unicode.is_letter)
   }
 }
@@ -45,7 +45,7 @@ test "only a space, a comma or a semicolon ends a word" {
   }
 }
 
-fn spelling_texts(list: Str) -> List<Text> { parse_spelling_list(list).map(entry => entry.text) }
+fn spelling_texts(list: Str) -> List<Text> { parse_class_list(list).map(entry => entry.text) }
 
 test "only a line's end, a tab, a comma or a semicolon ends an entry" {
   for c in many_chars() {
@@ -63,13 +63,13 @@ test "a phrase is shown from its first word on, and a sign after a word doesn't 
 
 test "a list of one word to a line is read as a dictionary is" (lines: List<Text>) {
   list = lines.map(line => unicode.words(line).join("")).join("\n")
-  expect parse_spelling_list(list) == parse_list(list)
+  expect parse_class_list(list) == parse_dictionary(list)
 }
 
 test "a word rules out the same anagrams inside a phrase as outside one" (text: Text) {
   list = "go\nthe {text}"
-  listed = parse_spelling_list(list).flat_map(entry => [entry.letters] + entry.parts)
-  for word in parse_list(list) {
+  listed = parse_class_list(list).flat_map(entry => [entry.letters] + entry.parts)
+  for word in parse_dictionary(list) {
     expect listed.has(word.letters) and word.parts.all(part => listed.has(part))
   }
 }
@@ -101,8 +101,8 @@ test "in either list, a row of hyphens is read as a dash is" (
 ) {
   list = "nap—" + pieces.map(piece => piece.text).join("")
   typed = list.replace("—", hyphens.map(hyphen => hyphen.text).join(""))
-  expect readings(parse_list(typed)) == readings(parse_list(list))
-  expect readings(parse_spelling_list(typed)) == readings(parse_spelling_list(list))
+  expect readings(parse_dictionary(typed)) == readings(parse_dictionary(list))
+  expect readings(parse_class_list(typed)) == readings(parse_class_list(list))
 }
 
 // All that matters of each entry but its text, which keeps a dash as it was typed.
@@ -117,15 +117,15 @@ test "in a list or an answer, a stress mark is read as a syllable's dot is" (pie
   mark = each("\u{2c8}", "\u{2cc}", "\u{2b9}")
   list = each("·", "nap·") + pieces.map(piece => piece.text).join("")
   marked = list.replace("·", mark)
-  expect readings(parse_list(marked)) == readings(parse_list(list))
-  expect readings(parse_spelling_list(marked)) == readings(parse_spelling_list(list))
+  expect readings(parse_dictionary(marked)) == readings(parse_dictionary(list))
+  expect readings(parse_class_list(marked)) == readings(parse_class_list(list))
   expect cells_of(marked)
     == cells_of(list).map(cell => if cell == :sign("·") { Cell.sign(mark) } else { cell })
 }
 
 test "a letter that looks like a mark is still a letter" {
   word = each("Hawaiʻi", "コーヒー")
-  expect parse_list(word)[0].letters == unicode.upper(word).char_list()
+  expect parse_dictionary(word)[0].letters == unicode.upper(word).char_list()
   expect letters_of(word) == unicode.upper(word).char_list()
 }
 
@@ -140,8 +140,8 @@ test "every digit, wherever it is in an entry, is read as 2 is, and shown as it 
   list = "co2\n2nd\nh2o\n2.go\n2) go\ngo(2)\ngo 2\ngo-2\ngo–2\n'go2'\ngo2/SM\n22\n"
   for digit in every_digit() {
     typed = list.replace("2", "{digit}")
-    expect readings(parse_list(typed)) == readings(parse_list(list))
-    expect readings(parse_spelling_list(typed)) == readings(parse_spelling_list(list))
+    expect readings(parse_dictionary(typed)) == readings(parse_dictionary(list))
+    expect readings(parse_class_list(typed)) == readings(parse_class_list(list))
     expect spelling_texts(typed) == spelling_texts(list).map(text => text.replace("2", "{digit}"))
   }
 }
@@ -153,12 +153,12 @@ test "a number that has its own circle, brackets or full stop is numbering" {
 
 test "a number after a dash is dropped, and neither a hyphen nor an apostrophe divides a word" {
   expect texts("COVID–19 -ing") == ["COVID", "ING"]
-  expect parts_of(parse_list("danger's danger-zone")).map(part => spell(part))
+  expect parts_of(parse_dictionary("danger's danger-zone")).map(part => spell(part))
     == ["DANGERS", "DANGERZONE"]
 }
 
 test "one hyphen joins a word" {
-  expect parse_list("x{each(HyphenKind.all).text}ray")[0].parts == [letters_of("xray")]
+  expect parse_dictionary("x{each(HyphenKind.all).text}ray")[0].parts == [letters_of("xray")]
 }
 
 // These are what keyboards, phones and word processors give for an apostrophe.
@@ -169,7 +169,7 @@ test "any apostrophe, anywhere in a word, stays in it and isn't a letter" {
   word = "GIRLS"[..at] + "{each(apostrophes)}" + "GIRLS"[at..]
   letters = "GIRLS".char_list()
   for list in [word, "1. {word}", "\"{word}\",", "({word}).", "-{word}", "‘{word}’"] {
-    expect parse_list(list) == [Entry { text: word, letters, parts: [letters] }]
+    expect parse_dictionary(list) == [Entry { text: word, letters, parts: [letters] }]
     expect letters_of(list) == letters
   }
 }

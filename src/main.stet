@@ -99,13 +99,13 @@ fn print_left_out(left_out: [LeftOut]) {
 }
 
 fn make_rows(options: Options) -> List<Row> {
-  spelling = read_list(options.words.path(), "--words", lists.parse_spelling_list)
+  spelling = read_list(options.words.path(), "--words", lists.parse_class_list)
   review = match options.review {
-    some(file) => read_list(file.path(), "--review", lists.parse_spelling_list)
+    some(file) => read_list(file.path(), "--review", lists.parse_class_list)
     none => List<Entry>()
   }
 
-  dictionary = read_list(options.dictionary.path(), "--dictionary", lists.parse_list)
+  dictionary = read_list(options.dictionary.path(), "--dictionary", lists.parse_dictionary)
   request = Request {
     max_words: options.max_words else (spelling.size + review.size),
     spelling,

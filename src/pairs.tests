@@ -1,7 +1,9 @@
 import ./cells { letters_of }
-import ./lists { parse_list }
+import ./lists { parse_dictionary }
 
-fn learned(list: Str) -> Pairs { Pairs.learn(parse_list(list).map(entry => entry.letters)) }
+fn learned(list: Str) -> Pairs {
+  Pairs.learn(parse_dictionary(list).map(entry => entry.letters))
+}
 
 fn Pairs.prefers(self, easier: Str, harder: Str) -> Bool {
   @awkwardness(letters_of(easier)) < @awkwardness(letters_of(harder))

@@ -1,5 +1,5 @@
 import ./cells { letters_of }
-import ./lists { parse_list, parse_spelling_list }
+import ./lists { parse_class_list, parse_dictionary }
 import ./words { spell }
 
 fn request_for(
@@ -11,9 +11,9 @@ fn request_for(
   review: Str = "",
 ) -> Request {
   Request {
-    spelling: parse_spelling_list(spelling),
-    review: parse_spelling_list(review),
-    dictionary: parse_list(dictionary),
+    spelling: parse_class_list(spelling),
+    review: parse_class_list(review),
+    dictionary: parse_dictionary(dictionary),
     answer: letters_of(answer),
     max_words,
     max_steps: Int.max_value(),
@@ -179,8 +179,8 @@ test "review words are used, or refused, just as a list of all puzzles says" (se
   max_steps = each(Int.max_value(), 0)
   request = Request {
     ..request_for(spelling.map(word => spell(word)).join("\n"), "", spell(answer), max_words, seed),
-    review: parse_spelling_list(review.map(word => spell(word)).join("\n")),
-    dictionary: parse_list(dictionary.map(word => spell(word)).join("\n")),
+    review: parse_class_list(review.map(word => spell(word)).join("\n")),
+    dictionary: parse_dictionary(dictionary.map(word => spell(word)).join("\n")),
     max_steps,
   }
 

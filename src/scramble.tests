@@ -1,11 +1,11 @@
 import ./cells { letters_of }
-import ./lists { parse_list }
+import ./lists { parse_dictionary }
 import ./words { spell }
 
 const dictionary: Str = embed "../samples/dictionary.txt"
 const spelling: Str = embed "../samples/spelling.txt"
 
-fn words_in(list: Str) -> List<Word> { parse_list(list).map(entry => entry.letters) }
+fn words_in(list: Str) -> List<Word> { parse_dictionary(list).map(entry => entry.letters) }
 
 fn scrambled(word: Str, pairs: Pairs, seed: Int = 1, kept: Size = 0) -> Word {
   var rng = random.new(seed)

@@ -1,9 +1,9 @@
 import ./cells { letters_of }
-import ./lists { parse_list }
+import ./lists { parse_dictionary }
 
 test "each word is kept once, or left out once with its reason" {
-  spelling = parse_list("listen tent don't TENT tt cow Listen net")
-  listed = (spelling + parse_list("silent")).map(entry => entry.letters)
+  spelling = parse_dictionary("listen tent don't TENT tt cow Listen net")
+  listed = (spelling + parse_dictionary("silent")).map(entry => entry.letters)
   screened = screen(spelling, Lexicon(listed), letters_of("tea"))
 
   expect screened.usable.map(word => spell(word)) == ["TENT", "NET"]

@@ -1,10 +1,10 @@
 import random
 import ./cells { letters_of }
-import ./lists { parse_list }
+import ./lists { parse_dictionary }
 import ./words { spell }
 
 fn shared_out(list: Str, answer: Str, max_words: Size = 99, review: Str = "") -> List<Text> {
-  candidates = parse_list("{list} {review}").map(entry => entry.letters)
+  candidates = parse_dictionary("{list} {review}").map(entry => entry.letters)
   letters = letters_of(answer)
   var shares = Shares(candidates, letters, List.filled_by(candidates.size, word => word))
   shares.spread(max_words, list.words().count())

@@ -6,8 +6,9 @@ import ./cells
 import ./characters
 import ./hints
 import ./lists { Entry }
-import ./puzzle { Request, Row, WordCount }
+import ./puzzle { Row }
 import ./report
+import ./request { Request, WordCount }
 import ./screening { LeftOut }
 import ./sheet { Sheet }
 
@@ -20,7 +21,8 @@ data Options {
   answer: Answer,  // the riddle's answer
   out: cli.File,  // the folder to save worksheet.svg and key.svg in
   title: Text = "Word Scramble",  // the sheet's heading
-  max_words: WordCount?,  // use at most this many words (default: as many as can give a letter)
+  // use at most this many words (default: as many as can give a letter)
+  max_words: WordCount?,
   // limit the search for a tight --max-words, or few review words
   max_steps: StepCount = 50_000_000,
   seed: Int = 1,  // another number gives another sheet

@@ -1,5 +1,6 @@
 import ./cells { letters_of }
 import ./lists { parse_class_list, parse_dictionary }
+import ./request { Request, WordCount }
 import ./words { spell }
 
 fn request_for(

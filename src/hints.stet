@@ -2,8 +2,9 @@
 import random
 import ./lists { parts_of }
 import ./pairs { Pairs }
-import ./puzzle { NoPuzzle, Puzzle, Row, is_fair }
+import ./puzzle { NoPuzzle, Puzzle, is_fair }
 import ./request { Request }
+import ./rows { Row }
 import ./scramble { can_scramble, scramble }
 
 // The word has two different letters after its first, which GO and EGG don't.

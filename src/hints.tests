@@ -1,8 +1,9 @@
 import random { Rng }
 import ./cells { letters_of }
 import ./lists { parse_class_list, parse_dictionary }
-import ./puzzle { Row }
+import ./puzzle
 import ./request { Request }
+import ./rows { Row }
 import ./words { Word, spell }
 
 // Short words of few letters are often anagrams, or like GO and EGG.

@@ -6,9 +6,10 @@ import ./cells
 import ./characters
 import ./hints
 import ./lists { Entry }
-import ./puzzle { Row }
+import ./puzzle
 import ./report
 import ./request { Request, WordCount }
+import ./rows { Row }
 import ./screening { LeftOut }
 import ./sheet { Sheet }
 

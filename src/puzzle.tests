@@ -1,6 +1,7 @@
 import ./cells { letters_of }
 import ./lists { parse_class_list, parse_dictionary }
 import ./request { Request, WordCount }
+import ./rows { circled }
 import ./words { spell }
 
 fn request_for(

@@ -3,7 +3,7 @@ import markup
 import unicode
 import ./cells { cells_of }
 import ./drawing { Drawing, flow, number, paragraph, stack }
-import ./puzzle { Row }
+import ./rows { Row }
 import ./words { spell }
 
 // The page is US Letter, in points.

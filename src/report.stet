@@ -1,7 +1,7 @@
 // Words a puzzle, or the reason that there isn't one, for the teacher.
 import unicode
-import ./puzzle { Obstacle }
 import ./rows { Row }
+import ./supply { Obstacle }
 import ./words { spell }
 
 // Returns a line for each row, with its scramble and its word. Circled letters are in parentheses,

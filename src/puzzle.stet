@@ -69,13 +69,13 @@ pub fn make(request: Request) -> Puzzle {
   claim if succeeds { has_no_repeats(result.rows.map(row => row.word)) }
   claim if succeeds { result.rows.size <= request.max_words }
 
-  spec own = usable_words(request.spelling, request.listed(), request.answer)
-  spec known = usable_words(request.review, request.listed(), request.answer)
-  spec usable = own + known.filter(word => not own.has(word))
+  spec usable_spelling = usable_words(request.spelling, request.listed(), request.answer)
+  spec usable_review = usable_words(request.review, request.listed(), request.answer)
+  spec usable = usable_spelling + usable_review.filter(word => not usable_spelling.has(word))
   claim if succeeds and result.is_settled {
     needs_reviews(
       usable,
-      own,
+      usable_spelling,
       request.answer,
       request.max_words,
       result.rows.count(row => row.is_review),
@@ -83,7 +83,7 @@ pub fn make(request: Request) -> Puzzle {
   }
 
   claim if fails NoPuzzle { obstacle: :no_spelling_word, .. } {
-    crowds_out(usable, own, request.answer, request.max_words)
+    crowds_out(usable, usable_spelling, request.answer, request.max_words)
   }
 
   claim if fails NoPuzzle { obstacle: :lacks_letters(missing), .. } {
@@ -102,7 +102,7 @@ pub fn make(request: Request) -> Puzzle {
   // With room for every word, only a lack of letters or of spelling words is a reason to fail.
   claim if fails and request.max_words >= usable.size {
     (fails NoPuzzle { obstacle: :lacks_letters(_), .. })
-      or (own.is_empty() and fails NoPuzzle { obstacle: :no_spelling_word, .. })
+      or (usable_spelling.is_empty() and fails NoPuzzle { obstacle: :no_spelling_word, .. })
   }
 
   // Learning the pairs is only tested. It adds up counts, and looks up keys that it has stored.
@@ -115,8 +115,8 @@ pub fn make(request: Request) -> Puzzle {
   review = screening.review_words(request.review, screened.usable, lexicon, request.answer)
   prove usable == screened.usable + review
   pool = shuffled_pool(screened.usable, review, edit rng)
-  proof lists_of(request, request.listed())
-  prove every word in pool { is_offered(word, request, request.listed(), own) }
+  proof usable_words_are_offered(request, request.listed())
+  prove every word in pool { is_offered(word, request, request.listed(), usable_spelling) }
 
   (shares, least_review) = share_out(pool, first_review, request) catch obstacle {
     :lacks_letters(missing) = obstacle else fail NoPuzzle { obstacle, left_out: screened.left_out }

@@ -33,38 +33,38 @@ pub spec fn is_usable(entry: Entry, listed: [Word], answer: [Char]) -> Bool {
     and any letter in entry.letters { answer.has(letter) }
 }
 
-// The usable spelling words, each once.
-pub spec fn usable_words(spelling: [Entry], listed: [Word], answer: [Char]) -> [Word] {
+// The usable words of a spelling or review list, each once.
+pub spec fn usable_words(entries: [Entry], listed: [Word], answer: [Char]) -> [Word] {
   claim has_no_repeats(result)
   claim every word in result {
-    any entry in spelling { entry.letters == word and is_usable(entry, listed, answer) }
+    any entry in entries { entry.letters == word and is_usable(entry, listed, answer) }
   }
 
-  claim every entry in spelling {
+  claim every entry in entries {
     if is_usable(entry, listed, answer) { result.has(entry.letters) }
   }
 
-  claim result.size <= spelling.size
+  claim result.size <= entries.size
 
-  last = spelling.last() else return []
-  earlier = usable_words(spelling[..spelling.size - 1], listed, answer)
+  last = entries.last() else return []
+  earlier = usable_words(entries[..entries.size - 1], listed, answer)
   is_new = is_usable(last, listed, answer) and not earlier.has(last.letters)
   if is_new { earlier + [last.letters] } else { earlier }
 }
 
-// Sorts the spelling words into those that can be used and those that can't, without repeats.
-pub fn screen(spelling: [Entry], lexicon: Lexicon, answer: [Char]) -> Screened {
-  claim result.usable == usable_words(spelling, lexicon.listed, answer)
+// Sorts a list's entries into those that can be used and those that can't, without repeats.
+pub fn screen(entries: [Entry], lexicon: Lexicon, answer: [Char]) -> Screened {
+  claim result.usable == usable_words(entries, lexicon.listed, answer)
   claim every word in result.usable { has_one_reading(word, lexicon.listed) and can_scramble(word) }
   claim every word in result.usable {
-    any entry in spelling { entry.letters == word }
+    any entry in entries { entry.letters == word }
   }
 
   claim has_no_repeats(result.usable)
 
   var usable = Set<Word>(), left_out = List<LeftOut>(), reported = Set<Text>()
-  for done, entry in spelling {
-    invariant usable.keys() == usable_words(spelling[..done], lexicon.listed, answer)
+  for done, entry in entries {
+    invariant usable.keys() == usable_words(entries[..done], lexicon.listed, answer)
 
     match objection(entry, lexicon, answer) {
       none => usable.add(entry.letters)
@@ -91,8 +91,8 @@ pub fn review_words(
 
   if review.is_empty() { return [] }  // This saves copying the spelling words.
 
-  known = Set.of(spelling_words)
-  screen(review, lexicon, answer).usable.filter(word => not known.has(word))
+  spelling = Set.of(spelling_words)
+  screen(review, lexicon, answer).usable.filter(word => not spelling.has(word))
 }
 
 fn objection(entry: Entry, lexicon: Lexicon, answer: [Char]) -> Reason? {

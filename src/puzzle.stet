@@ -6,7 +6,7 @@ import ./lists { Entry, parts_of }
 import ./pairs { Pairs }
 import ./request { Request }
 import ./rows { Row, arrange, rows_for, total_circled }
-import ./screening { LeftOut, usable_words }
+import ./screening { LeftOut, screen, screen_review, usable_words }
 import ./supply { Obstacle, crowds_out, is_shortfall, share_out }
 import ./words { Word, has_no_repeats, total_of }
 
@@ -109,28 +109,27 @@ pub fn make(request: Request) -> Puzzle {
   claim never panics except ["deep recursion", Pairs.learn, pairs.is_vowel, prelude.Slice.sum]
 
   lexicon = Lexicon(request.listed())
-  screened = screening.screen(request.spelling, lexicon, request.answer)
-  first_review = screened.usable.size
+  spelling = screen(request.spelling, lexicon, request.answer)
+  review = screen_review(request.review, spelling.usable, lexicon, request.answer)
+  prove usable == spelling.usable + review.usable
+
   var rng = random.new(request.seed)
-  review = screening.review_words(request.review, screened.usable, lexicon, request.answer)
-  prove usable == screened.usable + review
-  pool = shuffled_pool(screened.usable, review, edit rng)
+  first_review = spelling.usable.size
+  pool = shuffled_pool(spelling.usable, review.usable, edit rng)
   proof usable_words_are_offered(request, request.listed())
   prove every word in pool { is_offered(word, request, request.listed(), usable_spelling) }
 
   (shares, least_review) = share_out(pool, first_review, request) catch obstacle {
-    :lacks_letters(missing) = obstacle else fail NoPuzzle { obstacle, left_out: screened.left_out }
-
-    // The review list may be long, so only the entries that might have helped are reported.
-    relevant = request.review.filter(entry => entry.letters.any(letter => missing.has(letter)))
-    both = screening.screen(request.spelling + relevant, lexicon, request.answer)
-    fail NoPuzzle { obstacle, left_out: both.left_out }
+    fail NoPuzzle {
+      obstacle,
+      left_out: worth_reporting(obstacle, spelling.left_out, review.left_out),
+    }
   }
 
   var rows = rows_for(shares, first_review, Pairs.learn(parts_of(request.dictionary)), edit rng)
   arrange(edit rows, request.answer, edit rng)
   is_settled = rows.count(row => row.is_review) <= least_review
-  Puzzle { rows, left_out: screened.left_out, is_settled }
+  Puzzle { rows, left_out: spelling.left_out, is_settled }
 }
 
 // Returns the spelling words in a random order, and then the review words in one.
@@ -151,4 +150,12 @@ fn shuffled_pool(take spelling: List<Word>, take review: List<Word>, edit rng: R
   var review_rng = copy rng
   review_rng.shuffle(edit review)
   spelling + review
+}
+
+// Returns the left-out entries to report with this obstacle, each once. The review list may be
+// long, so its entries are reported only if they have a letter that's lacking.
+fn worth_reporting(obstacle: Obstacle, spelling: [LeftOut], review: [LeftOut]) -> List<LeftOut> {
+  :lacks_letters(missing) = obstacle else return spelling
+  relevant = review.filter(entry => entry.text.chars.any(c => missing.has(c)))
+  Set.of(spelling + relevant).keys()
 }

@@ -77,22 +77,24 @@ pub fn screen(entries: [Entry], lexicon: Lexicon, answer: [Char]) -> Screened {
   Screened { usable: usable.keys(), left_out }
 }
 
-// Returns the usable review words, each once, apart from those that are among `spelling_words`.
-pub fn review_words(
+// Screens the review list. A word that's among `spelling_words` isn't a review word too.
+pub fn screen_review(
   review: [Entry],
   spelling_words: [Word],
   lexicon: Lexicon,
   answer: [Char],
-) -> List<Word> {
-  claim result
+) -> Screened {
+  claim result.usable
     == usable_words(review, lexicon.listed, answer).filter(word => not spelling_words.has(word))
-  claim every word in result { has_one_reading(word, lexicon.listed) and can_scramble(word) }
-  claim has_no_repeats(result)
+  claim every word in result.usable { has_one_reading(word, lexicon.listed) and can_scramble(word) }
+  claim has_no_repeats(result.usable)
 
-  if review.is_empty() { return [] }  // This saves copying the spelling words.
+  var screened = screen(review, lexicon, answer)
+  if review.is_empty() { return screened }  // This saves copying the spelling words.
 
   spelling = Set.of(spelling_words)
-  screen(review, lexicon, answer).usable.filter(word => not spelling.has(word))
+  screened.usable.retain(word => not spelling.has(word))
+  screened
 }
 
 fn objection(entry: Entry, lexicon: Lexicon, answer: [Char]) -> Reason? {

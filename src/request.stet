@@ -26,29 +26,47 @@ pub fn Request.listed(self) -> List<Word> {
     any entry in entries { entry.letters == word or entry.parts.has(word) }
   }
 
-  // A message names the first anagram that's listed, and ARMED says more than the EARDM of EAR/DM.
-  words_in(@spelling) + parts_of(@dictionary) + words_in(@review) + rejoined(@dictionary)
+  // The order matters only to messages, which name the first anagram that's listed. A teacher means
+  // an entry as a whole, but a dictionary may mean only its parts. So the EARDM of EAR/DM is last.
+  spelling = words_in(@spelling, meant: :whole)
+  review = words_in(@review, meant: :whole)
+  dictionary = words_in(@dictionary, meant: :parts)
+  spelling.meant
+    + spelling.others
+    + dictionary.meant
+    + review.meant
+    + review.others
+    + dictionary.others
 }
 
-// Returns all the letters of each entry that punctuation divides.
-fn rejoined(entries: [Entry]) -> List<Word> {
-  claim every entry in entries { entry.parts.has(entry.letters) or result.has(entry.letters) }
-  claim every word in result {
-    any entry in entries { entry.letters == word }
-  }
+// The two ways to read an entry. They give the same word unless punctuation or a space divides it.
+type Reading = whole | parts
 
-  entries.filter(entry => not entry.parts.has(entry.letters)).map(entry => entry.letters)
+// The words that a list's entries count by: those that it's likely to mean, and the others.
+data ListWords { meant: List<Word> = [], others: List<Word> = [] }
+
+spec fn ListWords.has(self, word: Word) -> Bool { @meant.has(word) or @others.has(word) }
+
+fn ListWords.add(edit self, take word: Word, is_meant: Bool) {
+  if is_meant { @meant.push(word) } else { @others.push(word) }
 }
 
-fn words_in(entries: [Entry]) -> List<Word> {
+fn words_in(entries: [Entry], meant: Reading) -> ListWords {
   claim every entry in entries {
     result.has(entry.letters) and every part in entry.parts { result.has(part) }
   }
 
-  claim every word in result {
+  claim every word in result.meant + result.others {
     any entry in entries { entry.letters == word or entry.parts.has(word) }
   }
 
-  divided = entries.flat_map(entry => entry.parts.filter(part => part != entry.letters))
-  entries.map(entry => entry.letters) + divided
+  var found = ListWords {}
+  for entry in entries {
+    found.add(entry.letters, is_meant: meant is :whole or entry.parts.has(entry.letters))
+    for part in entry.parts {
+      if part != entry.letters { found.add(part, is_meant: meant is :parts) }
+    }
+  }
+
+  found
 }

@@ -115,8 +115,8 @@ lists counts once.
 
 **Proved** of a hinted puzzle, compared with the plain one from the same lists, options and seed:
 - It has the same words in the same order, with the same circles and marks for review words.
-- Each scramble begins with its word's first letter, unless the word's other letters are all the
-  same. Then it's the plain scramble.
+- Each scramble begins with its word's first letter and is marked as having a hint, unless the
+  word's other letters are all the same. Then it's the plain scramble, and isn't marked.
 - The same words are left out. It's refused just when the plain one is, and for the same reason.
 
 **Proved** of every refusal:
@@ -145,7 +145,7 @@ memory or stack.
   the warning about fewer review words is printed.
 - Drawing. The tests read the saved pages back, and compare them with the printed puzzle and the
   answer. The worksheet's boxes are empty, and the key is the same page filled in.
-- That `--hint` is what turns hints on, that just the first letters which it keeps in place are
+- That `--hint` is what turns hints on, that just the scrambles marked as having a hint are
   underlined, and that a plain sheet has no underline or line about one.
 - That nothing overlaps or runs off the page, with up to 200 words, words of 200 letters, and long
   riddles and answers. Text is measured as bold Arial or Helvetica, and other fonts may be wider.

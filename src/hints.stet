@@ -14,26 +14,28 @@ spec fn has_room_for_hint(word: [Char]) -> Bool {
   }
 }
 
-// The rows differ in at most their scrambles, and `row` has a hint if its word has room for one.
-spec fn is_hinted(row: Row, plain: Row) -> Bool {
+// `row` is `plain` with a hint, if its word has room for one, and is otherwise the same.
+spec fn adds_only_a_hint(row: Row, plain: Row) -> Bool {
   row.word == plain.word
     and row.circles == plain.circles
     and row.is_review == plain.is_review
-    and if has_room_for_hint(row.word) {
+    and row.has_hint == has_room_for_hint(row.word)
+    and if row.has_hint {
       row.scramble.first() == row.word.first()
     } else {
       row.scramble == plain.scramble
     }
 }
 
-// The plain puzzle is finished first, so that hints can't change anything but its scrambles.
+// The plain puzzle is finished first, so that hints can't change its words, order, circles or
+// stars.
 pub fn make(request: Request) -> Puzzle {
   claim if succeeds {
     plain = puzzle.make(request)
     result.rows.size == plain.rows.size
       and result.left_out == plain.left_out
       and result.is_settled == plain.is_settled
-      and every i, row in result.rows { is_hinted(row, plain.rows[i]) }
+      and every i, row in result.rows { adds_only_a_hint(row, plain.rows[i]) }
   }
 
   claim if succeeds {
@@ -51,7 +53,8 @@ pub fn make(request: Request) -> Puzzle {
   letter_pairs = Pairs.learn(parts_of(request.dictionary))
   for edit row in hinted.rows {
     // A word such as GO or EGG keeps its plain scramble, since a hinted one would spell it out.
-    if can_scramble(row.word[1..]) {
+    row.has_hint = can_scramble(row.word[1..])
+    if row.has_hint {
       row.scramble = scramble(row.word, letter_pairs, edit rng, kept: 1)
     }
   }

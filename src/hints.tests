@@ -39,13 +39,11 @@ test "hints change only the scrambles, and never show a listed word" (seed: u32)
   hinted = make(request)
   expect hinted == Puzzle { ..plain, rows: hinted.rows } and hinted.rows.size == plain.rows.size
   for i, row in hinted.rows {
-    expect row == Row { ..plain.rows[i], scramble: row.scramble }
+    has_hint = Set.of(row.word[1..]).size > 1
+    expect row == Row { ..plain.rows[i], scramble: row.scramble, has_hint }
+    expect not plain.rows[i].has_hint
     expect row.scramble.sorted() == row.word.sorted()
     expect not (spelling + review + dictionary).has(row.scramble)
-    expect if Set.of(row.word[1..]).size > 1 {
-      row.scramble[0] == row.word[0]
-    } else {
-      row == plain.rows[i]
-    }
+    expect if has_hint { row.scramble[0] == row.word[0] } else { row == plain.rows[i] }
   }
 }

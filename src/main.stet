@@ -147,7 +147,7 @@ fn run(options: Options) {
     riddle: options.riddle,
     answer: options.answer,
     rows,
-    is_hinted: options.hint,
+    explains_hints: options.hint,
   }
 
   {

@@ -443,9 +443,12 @@ test "a word that a hint would spell out keeps its plain scramble" (seed: u8) wi
   })
 }
 
-test "there's no message about a word that gets no hint" with scenarios {
+test "a word that gets no hint has no message or underline, and the line about hints stays"
+    with scenarios {
   with_tool(() => {
     expect run_on("go\n", "Go!", options: "--hint") == CommandResult { stdout: "OG  (G)(O)\n" }
+    page = read_file(each("out/worksheet.svg", "out/key.svg")) else panic("both are saved")
+    expect page.count("underline") == 1 and page.contains(">An underlined letter is")
   })
 }
 

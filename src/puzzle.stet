@@ -66,6 +66,10 @@ pub fn make(request: Request) -> Puzzle {
     any row in result.rows { not row.is_review }
   }
 
+  claim if succeeds {
+    every row in result.rows { not row.has_hint }
+  }
+
   claim if succeeds { has_no_repeats(result.rows.map(row => row.word)) }
   claim if succeeds { result.rows.size <= request.max_words }
 

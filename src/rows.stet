@@ -12,6 +12,7 @@ pub data Row {
   scramble: Word,
   circles: List<Bool>,  // Whether each letter of the word is circled.
   is_review: Bool,
+  has_hint: Bool = false,  // Whether the scramble's first letter was kept in place as a hint.
 } where circles.size == word.size
 
 // How many of the word's circles are around this letter.
@@ -38,6 +39,7 @@ pub fn rows_for(shares: Shares, first_review: Size, pairs: Pairs, edit rng: Rng)
       and row.circles.has(true)
       and is_permutation(row.scramble, row.word)
       and row.scramble != row.word
+      and not row.has_hint
       and row.is_review == not shares.words[..first_review].has(row.word)
   }
 

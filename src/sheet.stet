@@ -22,7 +22,13 @@ const instructions = """
 const hint_note = "An underlined letter is already in its place."
 const star_note = "A starred word is a review word."
 
-pub data Sheet { title: Text, riddle: Text, answer: Text, rows: List<Row>, is_hinted: Bool = false }
+pub data Sheet {
+  title: Text,
+  riddle: Text,
+  answer: Text,
+  rows: List<Row>,
+  explains_hints: Bool = false,  // A hinted sheet does so even if none of its words could have one.
+}
 
 pub type Version = worksheet | key
 
@@ -31,7 +37,7 @@ pub fn Sheet.svg(self, version: Version) -> Text {
   page.parts.push(masthead(version))
 
   var directions: Text = instructions
-  if @is_hinted { directions.add("\n{hint_note}") }
+  if @explains_hints { directions.add("\n{hint_note}") }
   if @rows.any(row => row.is_review) { directions.add("\n{star_note}") }
 
   // The heading and the riddle take what they need, within limits, and the words get the rest.
@@ -49,7 +55,7 @@ pub fn Sheet.svg(self, version: Version) -> Text {
 
   top = heading_top + heading.height * heading_scale + section_gap
   room = panel_top - section_gap - top
-  grid = word_grid(@rows, @is_hinted, version, room)
+  grid = word_grid(@rows, version, room)
   scale = grid.scale_to_fit(inner_width, room, limit: 1.25)
   page.place_centered(grid, top + (room - grid.height * scale) / 2.0, scale)
 
@@ -97,9 +103,8 @@ fn letter_box(letter: Char, is_circled: Bool, version: Version) -> Drawing {
 
 fn side_by_side(items: [Drawing]) -> Drawing { flow(items, F64.infinity(), 0.0, 0.0) }
 
-// Only a first letter that's in its place is underlined, and a word such as GO can't have one.
-fn scramble_text(row: Row, is_hinted: Bool) -> Html {
-  if is_hinted and row.scramble[0] == row.word[0] {
+fn scramble_text(row: Row) -> Html {
+  if row.has_hint {
     "<tspan text-decoration='underline'>{row.scramble[0]}</tspan>{spell(row.scramble[1..])}"
   } else {
     "{spell(row.scramble)}"
@@ -107,7 +112,7 @@ fn scramble_text(row: Row, is_hinted: Bool) -> Html {
 }
 
 // Draws a row's number, with a star for a review word, its scramble, and its boxes below that.
-fn word_cell(position: Int, row: Row, is_hinted: Bool, version: Version) -> Drawing {
+fn word_cell(position: Int, row: Row, version: Version) -> Drawing {
   (indent, label_height) = (26.0, 23.0)
   star = if row.is_review { "*" } else { "" }
   boxes = side_by_side(
@@ -116,7 +121,7 @@ fn word_cell(position: Int, row: Row, is_hinted: Bool, version: Version) -> Draw
   var cell = Drawing { width: indent + boxes.width, height: label_height + boxes.height }
   cell.parts.push("""
     <text x="{number(indent - 7.0)}" y="16" text-anchor="end" font-size="12" fill="#555">{star}{position}.</text>
-    <text class="scramble" x="{number(indent)}" y="16" text-anchor="start" font-size="18" font-weight="bold" letter-spacing="4">{scramble_text(row, is_hinted)}</text>
+    <text class="scramble" x="{number(indent)}" y="16" text-anchor="start" font-size="18" font-weight="bold" letter-spacing="4">{scramble_text(row)}</text>
 
     """)
   cell.place(boxes, indent, label_height)
@@ -124,8 +129,8 @@ fn word_cell(position: Int, row: Row, is_hinted: Bool, version: Version) -> Draw
 }
 
 // Arranges the words in however many columns let them be drawn largest in this height.
-fn word_grid(rows: [Row], is_hinted: Bool, version: Version, height: F64) -> Drawing {
-  cells = List.filled_by(rows.size, i => word_cell(i + 1, rows[i], is_hinted, version))
+fn word_grid(rows: [Row], version: Version, height: F64) -> Drawing {
+  cells = List.filled_by(rows.size, i => word_cell(i + 1, rows[i], version))
   grids = List.filled_by(rows.size.isqrt(), i => in_columns(cells, i + 1))
   grids.max_by(grid => grid.scale_to_fit(inner_width, height)) else panic("a puzzle has a word")
 }

@@ -62,24 +62,32 @@ test "a sheet with no review word has no star, and doesn't mention one" {
   expect not svg.contains("*") and not svg.contains("starred")
 }
 
-// EGG can't have a hint.
-fn hinted_sample() -> Sheet {
-  rows = [row_of("frog", "fgor", [0]), row_of("egg", "geg", [0]), row_of("été", "éét", [1])]
-  Sheet { ..sample(), answer: "Eft", rows, is_hinted: true }
+fn hinted(sheet: Sheet, has_hint: fn(Int) -> Bool) -> Sheet {
+  rows = List.filled_by(sheet.rows.size, i => Row { ..sheet.rows[i], has_hint: has_hint(i) })
+  Sheet { ..sheet, rows, explains_hints: true }
 }
+
+// FROG and ÉTÉ have their first letters in place.
+fn unhinted_sample() -> Sheet {
+  rows = [row_of("frog", "fgor", [0]), row_of("egg", "geg", [0]), row_of("été", "éét", [1])]
+  Sheet { ..sample(), answer: "Eft", rows }
+}
+
+// EGG can't have a hint.
+fn hinted_sample() -> Sheet { hinted(unhinted_sample(), i => i != 1) }
 
 fn scrambles_on(sheet: Sheet, version: Version) -> List<Text> {
   read_page(sheet.svg(version)).labels.filter(label => label.is_scramble).map(label => label.text)
 }
 
-test "a hinted sheet underlines just the first letters that are in place" {
+test "a hinted sheet underlines the first letters of just the rows that have a hint" {
   expect scrambles_on(hinted_sample(), each(Version.all)) == ["[F]GOR", "GEG", "[É]ÉT"]
   expect boxes_in(hinted_sample().svg(:worksheet)) == "#o#o#o" + "#o###" + "#o##" + "##o#"
   expect_well_formed(hinted_sample().svg(each(Version.all)))
 }
 
 test "a plain sheet has no underline, even where a first letter happens to be in place" {
-  (plain, version) = (Sheet { ..hinted_sample(), is_hinted: false }, each(Version.all))
+  (plain, version) = (unhinted_sample(), each(Version.all))
   expect scrambles_on(plain, version) == ["FGOR", "GEG", "ÉÉT"]
   expect not plain.svg(version).contains("underline")
 }
@@ -225,7 +233,7 @@ test "any mix of sizes stays apart and on the page" (seed: u32) {
   expect_tidy_and_complete(sheet)
   with_stars = starred(sheet, _ => rng.below(3) > 0)
   read_page(with_stars.svg(:worksheet)).expect_tidy()
-  read_page(Sheet { ..with_stars, is_hinted: true }.svg(:worksheet)).expect_tidy()
+  read_page(hinted(with_stars, _ => true).svg(:worksheet)).expect_tidy()
 }
 
 // Returns mixed text of up to several lines, and whether its first letter is Hebrew.

@@ -68,17 +68,11 @@ pub fn paragraph(text: Str, size: F64, max_width: F64, weight: Str = "normal") -
 fn text_line(text: Str, size: F64, weight: Str, is_right_to_left: Bool) -> Drawing {
   width = text_width(text, size)
   (x, y) = (number(width / 2.0), number(size))
-  line: Html = if is_right_to_left {
-    """
-      <text x="{x}" y="{y}" font-size="{number(size)}" font-weight="{weight}" direction="rtl">{text}</text>
+  direction: Str? = if is_right_to_left { "rtl" } else { none }  // With none, there's no attribute.
+  line: Html = """
+    <text x="{x}" y="{y}" font-size="{number(size)}" font-weight="{weight}" direction="{direction}">{text}</text>
 
-      """
-  } else {
     """
-      <text x="{x}" y="{y}" font-size="{number(size)}" font-weight="{weight}">{text}</text>
-
-      """
-  }
 
   Drawing { width, height: size * 1.3, parts: [line] }
 }

@@ -67,9 +67,7 @@ test "a word with punctuation inside is left out whole, and no piece of it is us
 
 test "each part of a divided word, in either list, rules out its anagrams" with scenarios {
   with_tool(() => {
-    write_file("words", "frog garden listen peril/danger")
-    write_file("dict", "silent/SM")
-    result = run_with("-a 'Nor'")
+    result = run_on("frog garden listen peril/danger", "Nor", dictionary: "silent/SM")
     expect result.stderr.lines()[..2] == [
       "left out GARDEN: its letters also spell DANGER",
       "left out LISTEN: its letters also spell SILENT",
@@ -89,9 +87,7 @@ test "a dash that's typed as two hyphens doesn't hide an anagram" with scenarios
 
 test "a word with an apostrophe is left out, and rules out its anagrams" with scenarios {
   with_tool(() => {
-    write_file("words", "frog girls' 'tween shouldnʼt sit")
-    write_file("dict", "it´s")
-    result = run_with("-a 'Fʼr'")
+    result = run_on("frog girls' 'tween shouldnʼt sit", "Fʼr", dictionary: "it´s")
     expect result.stderr == """
       left out GIRLS': it has a character that isn't a letter
       left out 'TWEEN: it has a character that isn't a letter
@@ -104,15 +100,19 @@ test "a word with an apostrophe is left out, and rules out its anagrams" with sc
   })
 }
 
+// Writes the lists, and runs the tool on them.
 fn run_on(
   spelling: Str,
   answer: Str,
   dictionary: Str = "zebra\n",
+  review: Str? = none,
   options: Str = "",
 ) -> CommandResult {
   write_file("words", spelling)
   write_file("dict", dictionary)
-  run_with("-a '{answer}' {options}")
+  list = review else return run_with("-a '{answer}' {options}")
+  write_file("review", list)
+  run_with("--review review -a '{answer}' {options}")
 }
 
 fn phrase_note(phrase: Str) -> Text { "left out {phrase}: it is more than one word\n" }
@@ -275,17 +275,10 @@ test "a word with a raised, lowered or wide digit is left out, and shown with it
   })
 }
 
-fn run_reviewing(spelling: Str, review: Str, answer: Str, options: Str = "") -> CommandResult {
-  write_file("words", spelling)
-  write_file("review", review)
-  write_file("dict", "zebra\n")
-  run_with("--review review -a '{answer}' {options}")
-}
-
 test "the review list rules out anagrams, even when none of its words is needed" with scenarios {
   with_tool(() => {
     entry = each("danger", "danger zone", "dan ger", "peril/danger", "danger--a peril")
-    expect run_reviewing("garden\ngo\n", "dog\n{entry}\nago\n", "Go!") == CommandResult {
+    expect run_on("garden\ngo\n", "Go!", review: "dog\n{entry}\nago\n") == CommandResult {
       stdout: "OG  (G)(O)\n",
       stderr: "left out GARDEN: its letters also spell DANGER\n",
     }
@@ -295,12 +288,13 @@ test "the review list rules out anagrams, even when none of its words is needed"
 test "a divided dictionary word's joined letters are named only if no other anagram is listed"
     with scenarios {
   with_tool(() => {
-    write_file("review", "armed\n")
-    (dictionary, options) = each(("ear/DM\narmed/S\n", ""), ("ear/DM\n", "--review review"))
-    expect run_on("dream\ngo\n", "Go", dictionary, options) == CommandResult {
+    expected = CommandResult {
       stdout: "OG  (G)(O)\n",
       stderr: "left out DREAM: its letters also spell ARMED\n",
     }
+
+    expect run_on("dream\ngo\n", "Go!", dictionary: "ear/DM\narmed/S\n") == expected
+    expect run_on("dream\ngo\n", "Go!", dictionary: "ear/DM\n", review: "armed\n") == expected
   })
 }
 
@@ -309,31 +303,32 @@ const go_up = "PU  (U)(P) *\nOG  (G)(O)\n"
 test "as few review words as possible fill in the missing letters, and are starred" with scenarios {
   with_tool(() => {
     review = each("up\n", "1. us\n2. go\n3. pa\n4. up\n", "us up pa")
-    expect run_reviewing("go\n", review, "Go up!") == CommandResult { stdout: go_up }
+    expect run_on("go\n", "Go up!", review: review) == CommandResult { stdout: go_up }
   })
 }
 
 test "review words stand in when the spelling words would be too many" with scenarios {
   with_tool(() => {
-    expect run_reviewing("go\nus\npa\n", "up\n", "Go up!", "-n 2")
+    expect run_on("go\nus\npa\n", "Go up!", review: "up\n", options: "-n 2")
       == CommandResult { stdout: go_up }
-    expect not run_reviewing("go\nus\npa\n", "up\n", "Go up!", "-n 3").stdout.contains("*")
+    expect not run_on("go\nus\npa\n", "Go up!", review: "up\n", options: "-n 3").stdout
+      .contains("*")
 
     too_few = "scramble: so few words can't supply the answer's letters: raise --max-words\n"
-    expect run_reviewing("go\nus\npa\n", "up\n", "Go up!", "-n 1")
+    expect run_on("go\nus\npa\n", "Go up!", review: "up\n", options: "-n 1")
       == CommandResult { exit_code: 1, stderr: too_few }
   })
 }
 
 test "a word in both lists gives its letters once" with scenarios {
   with_tool(() => {
-    expect run_reviewing("go\n", "up\ngo\n", "Pop gong") == no_puzzle("", "G, N, O, P")
+    expect run_on("go\n", "Pop gong", review: "up\ngo\n") == no_puzzle("", "G, N, O, P")
   })
 }
 
 test "a review entry that's left out is reported only if it has a missing letter" with scenarios {
   with_tool(() => {
-    expect run_reviewing("go\n", "up\nice cream\n", "Go cup")
+    expect run_on("go\n", "Go cup", review: "up\nice cream\n")
       == no_puzzle(phrase_note("ICE CREAM"), "C")
 
     spelling = "go\nhot dog\nice cream\n"
@@ -345,17 +340,17 @@ test "a review entry that's left out is reported only if it has a missing letter
       left out ACT: its letters also spell CAT
 
       """
-    expect run_reviewing(spelling, review, "Go cup") == no_puzzle(notes + review_notes, "C")
-    expect run_reviewing(spelling, review, "Go up")
+    expect run_on(spelling, "Go cup", review: review) == no_puzzle(notes + review_notes, "C")
+    expect run_on(spelling, "Go up", review: review)
       == CommandResult { stdout: go_up, stderr: notes }
-    expect run_reviewing(spelling, review, "Go up", "-n 1").stderr.count("left out") == 2
+    expect run_on(spelling, "Go up", review: review, options: "-n 1").stderr.count("left out") == 2
   })
 }
 
 test "a word that the spelling list can't supply is a review word" with scenarios {
   with_tool(() => {
     entry = each("U'P", "UP HIGH")
-    expect run_reviewing("go\n{entry}\n", "up\n", "Go up!").stdout == go_up
+    expect run_on("go\n{entry}\n", "Go up!", review: "up\n").stdout == go_up
   })
 }
 
@@ -363,30 +358,30 @@ test "a sheet with no spelling word is refused" with scenarios {
   with_tool(() => {
     refusal = "scramble: the sheet would have none of the spelling words\n"
     go_note = "left out GO: it has none of the answer's letters\n"
-    expect run_reviewing("go\n", "up\n", "Up!")
+    expect run_on("go\n", "Up!", review: "up\n")
       == CommandResult { exit_code: 1, stderr: go_note + refusal }
-    expect run_reviewing("us\n", "up\n", "Up!", "-n 1")
+    expect run_on("us\n", "Up!", review: "up\n", options: "-n 1")
       == CommandResult { exit_code: 1, stderr: refusal }
     expect saved() == (none, none)
 
     // UP has all the letters, but has to share them.
-    expect run_reviewing("us\n", "up\n", "Up!").stdout == "PU  U(P) *\nSU  (U)S\n"
+    expect run_on("us\n", "Up!", review: "up\n").stdout == "PU  U(P) *\nSU  (U)S\n"
   })
 }
 
 test "it says when the steps ran out before the fewest review words were settled" with scenarios {
   with_tool(() => {
     review = "abde abc def cd fe"
-    settled = run_reviewing("gh\n", review, "abcdefg")
+    settled = run_on("gh\n", "abcdefg", review: review)
     expect settled.stdout.count("*") == 2 and settled.stderr == ""
 
     // The search starts with ABDE, which ends up with no circle, and has no steps to go back on it.
-    hurried = run_reviewing("gh\n", review, "abcdefg", "--max-steps 0 -t Hurried")
+    hurried = run_on("gh\n", "abcdefg", review: review, options: "--max-steps 0 -t Hurried")
     expect hurried.exit_code == 0 and hurried.stdout.count("*") == 2
     expect hurried.stderr == "there may be a sheet with fewer review words: raise --max-steps\n"
     expect read_file("out/key.svg")?.contains(">Hurried<") == true
 
-    gave_up = run_reviewing("gh\n", review, "abcdefg", "--max-steps 0 -n 3")
+    gave_up = run_on("gh\n", "abcdefg", review: review, options: "--max-steps 0 -n 3")
     expect gave_up.exit_code == 1 and gave_up.stderr.starts_with("scramble: gave up looking")
   })
 }
@@ -418,7 +413,7 @@ test "the pages have an underline, and a line about it, only with --hint" with s
 
 test "a review word gets a hint too" with scenarios {
   with_tool(() => {
-    expect run_reviewing("cat\n", "pig\n", "Cat, pig", "--hint")
+    expect run_on("cat\n", "Cat, pig", review: "pig\n", options: "--hint")
       == CommandResult { stdout: "PGI  (P)(I)(G) *\nCTA  (C)(A)(T)\n" }
   })
 }
@@ -427,10 +422,11 @@ test "--hint doesn't change what's left out or refused" with scenarios {
   with_tool(() => {
     expect run_on("cat\n", "Cup", options: "--hint") == no_puzzle("", "P, U")
     expect saved() == (none, none)
-    expect run_on("cat\npit\n", "It", "act\nzebra\n", "--hint") == CommandResult {
-      stdout: "PTI  P(I)(T)\n",
-      stderr: "left out CAT: its letters also spell ACT\n",
-    }
+    expect run_on("cat\npit\n", "It", dictionary: "act\nzebra\n", options: "--hint")
+      == CommandResult {
+        stdout: "PTI  P(I)(T)\n",
+        stderr: "left out CAT: its letters also spell ACT\n",
+      }
   })
 }
 
@@ -479,8 +475,8 @@ test "it refuses bad options and lists" with scenarios {
 test "it refuses a review list that it can't read, or that has no words" with scenarios {
   with_tool(() => {
     expect_refusal(run_with("-a fun --review x"), "\"x\": no such file or folder")
-    expect_refusal(run_reviewing("go\n", "1.\n2.\n", "Go!"), "the --review file has no words")
-    expect_refusal(run_reviewing("go\n", "u\0p\0", "Go!"), "\"review\": it isn't UTF-8 text")
+    expect_refusal(run_on("go\n", "Go!", review: "1.\n2.\n"), "the --review file has no words")
+    expect_refusal(run_on("go\n", "Go!", review: "u\0p\0"), "\"review\": it isn't UTF-8 text")
     expect saved() == (none, none)
   })
 }
@@ -492,9 +488,10 @@ fn repeat_refusal(option: Str) -> CommandResult {
 test "a second dictionary or review list is refused, and nothing is saved" with scenarios {
   with_tool(() => {
     write_file("extra", "zebra\n")
-    expect run_on("garden\n", "Red", "danger\n", "--dictionary extra")
+    expect run_on("garden\n", "Red", dictionary: "danger\n", options: "--dictionary extra")
       == repeat_refusal("--dictionary")
-    expect run_reviewing("go\n", "up\n", "Go up!", "--review review") == repeat_refusal("--review")
+    expect run_on("go\n", "Go up!", review: "up\n", options: "--review review")
+      == repeat_refusal("--review")
     expect saved() == (none, none)
   })
 }
@@ -546,7 +543,8 @@ test "of any other option, the last counts" with scenarios {
 test "a value that looks like a list's option isn't a repeat" with scenarios {
   with_tool(() => {
     title = each("-t-w", "-t--review=x", "--title=-d", "--title=--words", "-t '- w -d'")
-    expect run_reviewing("go\n", "up\n", "Go up!", title) == CommandResult { stdout: go_up }
+    expect run_on("go\n", "Go up!", review: "up\n", options: title)
+      == CommandResult { stdout: go_up }
   })
 }
 

@@ -15,9 +15,46 @@ const usual = "-w words -d dict -r 'Who?' -o out"
 
 fn run_with(options: Str) -> CommandResult { run_command("{usual} {options}") }
 
+// Writes the lists, and runs the tool on them.
+fn run_on(
+  spelling: Str,
+  answer: Str,
+  dictionary: Str = "zebra\n",
+  review: Str? = none,
+  options: Str = "",
+) -> CommandResult {
+  write_file("words", spelling)
+  write_file("dict", dictionary)
+  list = review else return run_with("-a '{answer}' {options}")
+  write_file("review", list)
+  run_with("--review review -a '{answer}' {options}")
+}
+
 fn saved() -> (Text?, Text?) { (read_file("out/worksheet.svg"), read_file("out/key.svg")) }
 
-const lemon_note = "left out LEMON: its letters also spell MELON\n"
+fn anagram_note(word: Str, other: Str) -> Text {
+  "left out {word}: its letters also spell {other}\n"
+}
+
+fn phrase_note(phrase: Str) -> Text { "left out {phrase}: it is more than one word\n" }
+
+fn character_note(word: Str) -> Text { "left out {word}: it has a character that isn't a letter\n" }
+
+fn useless_note(word: Str) -> Text { "left out {word}: it has none of the answer's letters\n" }
+
+const garden_note: Text = anagram_note("GARDEN", "DANGER")
+const lemon_note: Text = anagram_note("LEMON", "MELON")
+const too_few = "scramble: so few words can't supply the answer's letters: raise --max-words\n"
+
+// What's printed for the spelling word GO, alone and with the review word UP.
+const go_row = "OG  (G)(O)\n"
+const go_up_rows = "PU  (U)(P) *\nOG  (G)(O)\n"
+
+// What a run gives if it leaves some words out, and then lacks these letters.
+fn no_puzzle(notes: Str, letters: Str) -> CommandResult {
+  lacking = "scramble: the answer needs letters that the usable words can't supply: {letters}\n"
+  CommandResult { exit_code: 1, stderr: notes + lacking }
+}
 
 test "it prints the puzzle, and what it left out" with scenarios {
   with_tool(() => {
@@ -28,10 +65,7 @@ test "it prints the puzzle, and what it left out" with scenarios {
 
 test "it says why there's no puzzle" with scenarios {
   with_tool(() => {
-    lacking = "scramble: the answer needs letters that the usable words can't supply: L, O\n"
-    expect run_with("-a fools") == CommandResult { exit_code: 1, stderr: lemon_note + lacking }
-
-    too_few = "scramble: so few words can't supply the answer's letters: raise --max-words\n"
+    expect run_with("-a fools") == no_puzzle(lemon_note, "L, O")
     expect run_with("-a fun -n 1") == CommandResult { exit_code: 1, stderr: lemon_note + too_few }
     expect run_on("go\nup\n", "Go up!", options: "-n 1")
       == CommandResult { exit_code: 1, stderr: too_few }
@@ -60,24 +94,19 @@ test "a word with punctuation inside is left out whole, and no piece of it is us
     write_file("words", "frog {word}")
     result = run_with("-a 'No'")
     expect result.exit_code == 1 and result.stdout == ""
-    expect result.stderr.lines()[0]
-      == "left out {characters.capitals(word)}: it has a character that isn't a letter"
+    expect result.stderr.starts_with(character_note(characters.capitals(word)))
   })
 }
 
 test "each part of a divided word, in either list, rules out its anagrams" with scenarios {
   with_tool(() => {
     result = run_on("frog garden listen peril/danger", "Nor", dictionary: "silent/SM")
-    expect result.stderr.lines()[..2] == [
-      "left out GARDEN: its letters also spell DANGER",
-      "left out LISTEN: its letters also spell SILENT",
-    ]
+    expect result.stderr.starts_with(garden_note + anagram_note("LISTEN", "SILENT"))
   })
 }
 
 test "a dash that's typed as two hyphens doesn't hide an anagram" with scenarios {
   with_tool(() => {
-    garden_note = "left out GARDEN: its letters also spell DANGER\n"
     expect run_on("garden\n", "Red", dictionary: "danger--a peril\n")
       == no_puzzle(garden_note, "D, E, R")
     expect run_on("garden\ndanger--a peril\n", "Red")
@@ -100,29 +129,6 @@ test "a word with an apostrophe is left out, and rules out its anagrams" with sc
   })
 }
 
-// Writes the lists, and runs the tool on them.
-fn run_on(
-  spelling: Str,
-  answer: Str,
-  dictionary: Str = "zebra\n",
-  review: Str? = none,
-  options: Str = "",
-) -> CommandResult {
-  write_file("words", spelling)
-  write_file("dict", dictionary)
-  list = review else return run_with("-a '{answer}' {options}")
-  write_file("review", list)
-  run_with("--review review -a '{answer}' {options}")
-}
-
-fn phrase_note(phrase: Str) -> Text { "left out {phrase}: it is more than one word\n" }
-
-// What a run gives if it leaves some words out, and then lacks these letters.
-fn no_puzzle(notes: Str, letters: Str) -> CommandResult {
-  lacking = "scramble: the answer needs letters that the usable words can't supply: {letters}\n"
-  CommandResult { exit_code: 1, stderr: notes + lacking }
-}
-
 test "a phrase or a heading is left out whole, and no piece of it is used" with scenarios {
   with_tool(() => {
     notes = ["WEEK 3 SPELLING LIST", "ICE CREAM", "NEW YORK"].map(phrase_note).join("")
@@ -130,7 +136,7 @@ test "a phrase or a heading is left out whole, and no piece of it is used" with 
       == no_puzzle(notes, "C, R")
     expect run_on("Week 3\n1. go\n", "Ego") == no_puzzle(phrase_note("WEEK 3"), "E")
     expect run_on("1. hot dog\n2. go *\n", "Go!")
-      == CommandResult { stdout: "OG  (G)(O)\n", stderr: phrase_note("HOT DOG") }
+      == CommandResult { stdout: go_row, stderr: phrase_note("HOT DOG") }
   })
 }
 
@@ -188,28 +194,25 @@ test "the usable words are just those that are an entry on their own" (seed: u32
 
 test "spaces separate the words of a list's only entry" with scenarios {
   with_tool(() => {
-    expect run_on(each("\nup go\n\n", "1.\tup go,\n---\n2."), "Go!") == CommandResult {
-      stdout: "OG  (G)(O)\n",
-      stderr: "left out UP: it has none of the answer's letters\n",
-    }
+    expect run_on(each("\nup go\n\n", "1.\tup go,\n---\n2."), "Go!")
+      == CommandResult { stdout: go_row, stderr: useless_note("UP") }
   })
 }
 
 test "a phrase rules out anagrams by each of its words, and by all its letters" with scenarios {
   with_tool(() => {
-    garden_note = "left out GARDEN: its letters also spell DANGER\n"
     phrase = each("danger zone", "no danger/peril", "dan/ger zone", "dan ger")
     expect run_on("garden, {phrase}\n", "Red")
       == no_puzzle(garden_note + phrase_note(phrase.upper_ascii()), "D, E, R")
     expect run_on("alto\ta lot\n", "Lo")
-      == no_puzzle("left out ALTO: its letters also spell ALOT\n" + phrase_note("A LOT"), "L, O")
+      == no_puzzle(anagram_note("ALTO", "ALOT") + phrase_note("A LOT"), "L, O")
   })
 }
 
 test "spaces separate the dictionary's words" with scenarios {
   with_tool(() => {
     expect run_on("alto\ngarden\n", "Log", dictionary: "a lot\ndanger zone\n")
-      == no_puzzle("left out GARDEN: its letters also spell DANGER\n", "G")
+      == no_puzzle(garden_note, "G")
   })
 }
 
@@ -217,29 +220,25 @@ test "a dictionary word with syllable marks rules out its anagram" with scenario
   with_tool(() => {
     mark = each("·", "•", "*", ".", "/")
     expect run_on("garden\n", "Red", dictionary: "dan{mark}ger\nze{mark}bra\n")
-      == no_puzzle("left out GARDEN: its letters also spell DANGER\n", "D, E, R")
+      == no_puzzle(garden_note, "D, E, R")
     expect run_on("dream\n", "Red", dictionary: "ear/DM\n")
-      == no_puzzle("left out DREAM: its letters also spell EARDM\n", "D, E, R")
+      == no_puzzle(anagram_note("DREAM", "EARDM"), "D, E, R")
   })
 }
 
 test "a stress mark doesn't hide an anagram" with scenarios {
   with_tool(() => {
-    expect run_on("garden\ngo\n", "Go!", dictionary: "ˈdan-ger\n") == CommandResult {
-      stdout: "OG  (G)(O)\n",
-      stderr: "left out GARDEN: its letters also spell DANGER\n",
-    }
+    expect run_on("garden\ngo\n", "Go!", dictionary: "ˈdan-ger\n")
+      == CommandResult { stdout: go_row, stderr: garden_note }
   })
 }
 
 test "a word with marks rules out its anagram when it's joined to another" with scenarios {
   with_tool(() => {
     expect run_on("garden\n", "Red", dictionary: each("dan·ger/SM\n", "danˈger--a peril\n"))
-      == no_puzzle("left out GARDEN: its letters also spell DANGER\n", "D, E, R")
-    expect run_on("garden\ngo\n", "Go!", dictionary: "dan·ger/SM\n") == CommandResult {
-      stdout: "OG  (G)(O)\n",
-      stderr: "left out GARDEN: its letters also spell DANGER\n",
-    }
+      == no_puzzle(garden_note, "D, E, R")
+    expect run_on("garden\ngo\n", "Go!", dictionary: "dan·ger/SM\n")
+      == CommandResult { stdout: go_row, stderr: garden_note }
   })
 }
 
@@ -256,12 +255,10 @@ test "an accented letter doesn't supply the plain one" with scenarios {
   with_tool(() => { expect run_on("café\n", "Face") == no_puzzle("", "E") })
 }
 
-fn character_note(word: Str) -> Text { "left out {word}: it has a character that isn't a letter\n" }
-
 test "a stress mark gets no box" with scenarios {
   with_tool(() => {
     expect run_on("ˈgo\nbeˈgin\n", each("Go!", "ˈGo!"))
-      == CommandResult { stdout: "OG  (G)(O)\n", stderr: character_note("BEˈGIN") }
+      == CommandResult { stdout: go_row, stderr: character_note("BEˈGIN") }
     expect read_file("out/worksheet.svg")?.count("<circle") == 4
   })
 }
@@ -271,50 +268,42 @@ test "a word with a raised, lowered or wide digit is left out, and shown with it
     expect run_on("CO₂\n", "Co") == no_puzzle(character_note("CO₂"), "C, O")
     expect run_on("cm²\n", "Cm") == no_puzzle(character_note("CM²"), "C, M")
     expect run_on("{each("１．", "①")}go\n２nd\n", "Go!")
-      == CommandResult { stdout: "OG  (G)(O)\n", stderr: character_note("２ND") }
+      == CommandResult { stdout: go_row, stderr: character_note("２ND") }
   })
 }
 
 test "the review list rules out anagrams, even when none of its words is needed" with scenarios {
   with_tool(() => {
     entry = each("danger", "danger zone", "dan ger", "peril/danger", "danger--a peril")
-    expect run_on("garden\ngo\n", "Go!", review: "dog\n{entry}\nago\n") == CommandResult {
-      stdout: "OG  (G)(O)\n",
-      stderr: "left out GARDEN: its letters also spell DANGER\n",
-    }
+    expect run_on("garden\ngo\n", "Go!", review: "dog\n{entry}\nago\n")
+      == CommandResult { stdout: go_row, stderr: garden_note }
   })
 }
 
 test "a divided dictionary word's joined letters are named only if no other anagram is listed"
     with scenarios {
   with_tool(() => {
-    expected = CommandResult {
-      stdout: "OG  (G)(O)\n",
-      stderr: "left out DREAM: its letters also spell ARMED\n",
-    }
+    expected = CommandResult { stdout: go_row, stderr: anagram_note("DREAM", "ARMED") }
 
     expect run_on("dream\ngo\n", "Go!", dictionary: "ear/DM\narmed/S\n") == expected
     expect run_on("dream\ngo\n", "Go!", dictionary: "ear/DM\n", review: "armed\n") == expected
   })
 }
 
-const go_up = "PU  (U)(P) *\nOG  (G)(O)\n"
-
 test "as few review words as possible fill in the missing letters, and are starred" with scenarios {
   with_tool(() => {
     review = each("up\n", "1. us\n2. go\n3. pa\n4. up\n", "us up pa")
-    expect run_on("go\n", "Go up!", review: review) == CommandResult { stdout: go_up }
+    expect run_on("go\n", "Go up!", review: review) == CommandResult { stdout: go_up_rows }
   })
 }
 
 test "review words stand in when the spelling words would be too many" with scenarios {
   with_tool(() => {
     expect run_on("go\nus\npa\n", "Go up!", review: "up\n", options: "-n 2")
-      == CommandResult { stdout: go_up }
+      == CommandResult { stdout: go_up_rows }
     expect not run_on("go\nus\npa\n", "Go up!", review: "up\n", options: "-n 3").stdout
       .contains("*")
 
-    too_few = "scramble: so few words can't supply the answer's letters: raise --max-words\n"
     expect run_on("go\nus\npa\n", "Go up!", review: "up\n", options: "-n 1")
       == CommandResult { exit_code: 1, stderr: too_few }
   })
@@ -342,7 +331,7 @@ test "a review entry that's left out is reported only if it has a missing letter
       """
     expect run_on(spelling, "Go cup", review: review) == no_puzzle(notes + review_notes, "C")
     expect run_on(spelling, "Go up", review: review)
-      == CommandResult { stdout: go_up, stderr: notes }
+      == CommandResult { stdout: go_up_rows, stderr: notes }
     expect run_on(spelling, "Go up", review: review, options: "-n 1").stderr.count("left out") == 2
   })
 }
@@ -350,16 +339,15 @@ test "a review entry that's left out is reported only if it has a missing letter
 test "a word that the spelling list can't supply is a review word" with scenarios {
   with_tool(() => {
     entry = each("U'P", "UP HIGH")
-    expect run_on("go\n{entry}\n", "Go up!", review: "up\n").stdout == go_up
+    expect run_on("go\n{entry}\n", "Go up!", review: "up\n").stdout == go_up_rows
   })
 }
 
 test "a sheet with no spelling word is refused" with scenarios {
   with_tool(() => {
     refusal = "scramble: the sheet would have none of the spelling words\n"
-    go_note = "left out GO: it has none of the answer's letters\n"
     expect run_on("go\n", "Up!", review: "up\n")
-      == CommandResult { exit_code: 1, stderr: go_note + refusal }
+      == CommandResult { exit_code: 1, stderr: useless_note("GO") + refusal }
     expect run_on("us\n", "Up!", review: "up\n", options: "-n 1")
       == CommandResult { exit_code: 1, stderr: refusal }
     expect saved() == (none, none)
@@ -395,10 +383,8 @@ test "with --hint, each scramble begins with its word's first letter" with scena
       ("été\n", "T", "", "ÉÉT  É(T)É\n"),
     )
     expect run_on(spelling, answer, options: "--hint {options}") == CommandResult { stdout }
-    expect run_on("cub\ncat\ntoy\n", "At", options: "--hint -n 1") == CommandResult {
-      stdout: "CTA  C(A)(T)\n",
-      stderr: "left out CUB: it has none of the answer's letters\n",
-    }
+    expect run_on("cub\ncat\ntoy\n", "At", options: "--hint -n 1")
+      == CommandResult { stdout: "CTA  C(A)(T)\n", stderr: useless_note("CUB") }
   })
 }
 
@@ -423,10 +409,7 @@ test "--hint doesn't change what's left out or refused" with scenarios {
     expect run_on("cat\n", "Cup", options: "--hint") == no_puzzle("", "P, U")
     expect saved() == (none, none)
     expect run_on("cat\npit\n", "It", dictionary: "act\nzebra\n", options: "--hint")
-      == CommandResult {
-        stdout: "PTI  P(I)(T)\n",
-        stderr: "left out CAT: its letters also spell ACT\n",
-      }
+      == CommandResult { stdout: "PTI  P(I)(T)\n", stderr: anagram_note("CAT", "ACT") }
   })
 }
 
@@ -442,7 +425,7 @@ test "a word that a hint would spell out keeps its plain scramble" (seed: u8) wi
 test "a word that gets no hint has no message or underline, and the line about hints stays"
     with scenarios {
   with_tool(() => {
-    expect run_on("go\n", "Go!", options: "--hint") == CommandResult { stdout: "OG  (G)(O)\n" }
+    expect run_on("go\n", "Go!", options: "--hint") == CommandResult { stdout: go_row }
     page = read_file(each("out/worksheet.svg", "out/key.svg")) else panic("both are saved")
     expect page.count("underline") == 1 and page.contains(">An underlined letter is")
   })
@@ -524,8 +507,8 @@ test "every list that's named is read, or the run is refused" (seed: u32) with s
     if repeated.first() is some(option) {
       expect result == repeat_refusal(option) and saved() == (none, none)
     } else {
-      notes = "left out GARDEN: its letters also spell DANGER\n" + lemon_note
-      expect result == CommandResult { stdout: "OG  (G)(O)\n", stderr: notes }
+      notes = garden_note + lemon_note
+      expect result == CommandResult { stdout: go_row, stderr: notes }
     }
   })
 }
@@ -544,7 +527,7 @@ test "a value that looks like a list's option isn't a repeat" with scenarios {
   with_tool(() => {
     title = each("-t-w", "-t--review=x", "--title=-d", "--title=--words", "-t '- w -d'")
     expect run_on("go\n", "Go up!", review: "up\n", options: title)
-      == CommandResult { stdout: go_up }
+      == CommandResult { stdout: go_up_rows }
   })
 }
 
@@ -575,10 +558,8 @@ test "the title, the riddle and the lists may have any script" with scenarios {
   with_tool(() => {
     write_file("words", "שלום\ngo\n")
     write_file("dict", "سلام\n")
-    expect run_command("-w words -d dict -t 'חידה' -r 'ماذا؟' -a Go -o out") == CommandResult {
-      stdout: "OG  (G)(O)\n",
-      stderr: "left out שלום: it has none of the answer's letters\n",
-    }
+    expect run_command("-w words -d dict -t 'חידה' -r 'ماذا؟' -a Go -o out")
+      == CommandResult { stdout: go_row, stderr: useless_note("שלום") }
   })
 }
 
@@ -587,7 +568,7 @@ test "a Hebrew title and riddle read from right to left on both pages" with scen
     title = "חידה"
     riddle = "איך אומרים bear בעברית?"
     expect run_on("go\n", "Up", options: "-t {title} -r '{riddle}' -a Go!")
-      == CommandResult { stdout: "OG  (G)(O)\n" }
+      == CommandResult { stdout: go_row }
     svg = read_file(each("out/worksheet.svg", "out/key.svg")) else panic("both are saved")
     expect read_page(svg).labels.filter(label => label.is_right_to_left).map(label => label.text)
       == [title, riddle]
@@ -620,7 +601,7 @@ test "a list in any encoding is either refused or understood" with scenarios {
 
     result = run_with("-a red")
     if width == 1 and list.is_ascii() {
-      expect result.stderr.starts_with("left out GARDEN: its letters also spell DANGER\n")
+      expect result.stderr.starts_with(garden_note)
     } else {
       expect_refusal(result, "\"{file}\": it isn't UTF-8 text")
     }

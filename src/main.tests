@@ -3,7 +3,7 @@ import random { Rng }
 import unicode
 import server/scenarios { CommandResult, check_concurrent, read_file, run_command, write_file }
 import ./characters
-import ./page_reader { read_page }
+import ./page_reader { Page, read_page }
 import ./words { spell }
 
 fn with_tool(scene: fn()) {
@@ -31,6 +31,11 @@ fn run_on(
 }
 
 fn saved() -> (Text?, Text?) { (read_file("out/worksheet.svg"), read_file("out/key.svg")) }
+
+// The test goes on once with the saved worksheet, and once with the key.
+fn each_page() -> Text {
+  read_file(each("out/worksheet.svg", "out/key.svg")) else panic("both are saved")
+}
 
 fn anagram_note(word: Str, other: Str) -> Text {
   "left out {word}: its letters also spell {other}\n"
@@ -392,7 +397,7 @@ test "the pages have an underline, and a line about it, only with --hint" with s
   with_tool(() => {
     option = each("", "--hint")
     expect run_on("eel\n", "L", options: option).exit_code == 0
-    page = read_file(each("out/worksheet.svg", "out/key.svg")) else panic("both are saved")
+    page = each_page()
     expect page.count("underline") == if option == "" { 0 } else { 2 }
   })
 }
@@ -426,7 +431,7 @@ test "a word that gets no hint has no message or underline, and the line about h
     with scenarios {
   with_tool(() => {
     expect run_on("go\n", "Go!", options: "--hint") == CommandResult { stdout: go_row }
-    page = read_file(each("out/worksheet.svg", "out/key.svg")) else panic("both are saved")
+    page = each_page()
     expect page.count("underline") == 1 and page.contains(">An underlined letter is")
   })
 }
@@ -569,7 +574,7 @@ test "a Hebrew title and riddle read from right to left on both pages" with scen
     riddle = "איך אומרים bear בעברית?"
     expect run_on("go\n", "Up", options: "-t {title} -r '{riddle}' -a Go!")
       == CommandResult { stdout: go_row }
-    svg = read_file(each("out/worksheet.svg", "out/key.svg")) else panic("both are saved")
+    svg = each_page()
     expect read_page(svg).labels.filter(label => label.is_right_to_left).map(label => label.text)
       == [title, riddle]
   })
@@ -680,6 +685,17 @@ test "a hinted sheet has the plain one's words, order, circles and stars" (seed:
   })
 }
 
+// Returns the columns of each printed row, and the saved worksheet and key, which have to be tidy.
+fn run_and_read_back(options: Str) -> (List<List<Text>>, Page, Page) {
+  result = run_with(options)
+  printed = result.stdout.lines().map(line => line.words().map(column => "{column}"))
+  (some(worksheet_svg), some(key_svg)) = saved() else panic("both are saved")
+  (worksheet, key) = (read_page(worksheet_svg), read_page(key_svg))
+  worksheet.expect_tidy()
+  key.expect_tidy()
+  (printed, worksheet, key)
+}
+
 // Hides the letters of "(F)(R)(O)G", as a worksheet does.
 fn blanked(boxes: Str) -> Text {
   spell(boxes.char_list().map(c => if c is 'A'..='Z' { '_' } else { c }))
@@ -688,13 +704,7 @@ fn blanked(boxes: Str) -> Text {
 test "the saved pages, read back, show the printed puzzle and the answer" (seed: u8)
     with scenarios {
   with_samples(() => {
-    result = run_with("-a 'A gummy bear!' -s {seed} {each("", "-n 4")}")
-    printed = result.stdout.lines().map(line => line.words().list())
-    (some(worksheet_svg), some(key_svg)) = saved() else panic("both are saved")
-    (worksheet, key) = (read_page(worksheet_svg), read_page(key_svg))
-
-    worksheet.expect_tidy()
-    key.expect_tidy()
+    (printed, worksheet, key) = run_and_read_back("-a 'A gummy bear!' -s {seed} {each("", "-n 4")}")
     expect key.rows() == printed.map(row => "{row[0]} {row[1]}")
     expect worksheet.rows() == printed.map(row => "{row[0]} {blanked(row[1])}")
     answer = "(A) (G)(U)(M)(M)(Y) (B)(E)(A)(R) !"
@@ -719,13 +729,7 @@ test "the saved pages, read back, show the printed puzzle and the answer" (seed:
 test "the hinted pages show the printed scrambles, with their first letters underlined" (seed: u8)
     with scenarios {
   with_samples(() => {
-    result = run_with("-a 'A gummy bear!' -s {seed} --hint")
-    printed = result.stdout.lines().map(line => line.words().list())
-    (some(worksheet_svg), some(key_svg)) = saved() else panic("both are saved")
-    (worksheet, key) = (read_page(worksheet_svg), read_page(key_svg))
-
-    worksheet.expect_tidy()
-    key.expect_tidy()
+    (printed, worksheet, key) = run_and_read_back("-a 'A gummy bear!' -s {seed} --hint")
     expect key.rows() == printed.map(row => "[{row[0][..1]}]{row[0][1..]} {row[1]}")
     expect worksheet.rows() == printed.map(row => "[{row[0][..1]}]{row[0][1..]} {blanked(row[1])}")
   })

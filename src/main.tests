@@ -1,22 +1,34 @@
-// These tests run the real main on a simulated machine.
-import random { Rng }
+// These tests run the real main on a simulated machine. So do those in end_to_end/, which has a
+// file for each subject and shares the helpers here.
+import random
 import unicode
 import server/scenarios { CommandResult, check_concurrent, read_file, run_command, write_file }
-import ./characters
+import ./helpers { pick }
 import ./page_reader { Page, read_page }
 import ./words { spell }
 
-fn with_tool(scene: fn()) {
+pub fn with_tool(scene: fn()) {
   files: List<(Str, [u8])> = [("words", "frog\nlemon\nsun\n"), ("dict", "melon golf for nut us\n")]
   scenarios.run(main, autostart: false, files: files, scene)
 }
 
+const sample_words: [u8] = embed "../samples/spelling.txt"
+const sample_dictionary: [u8] = embed "../samples/dictionary.txt"
+
+fn with_samples(scene: fn()) {
+  with_tool(() => {
+    write_file("words", sample_words)
+    write_file("dict", sample_dictionary)
+    scene()
+  })
+}
+
 const usual = "-w words -d dict -r 'Who?' -o out"
 
-fn run_with(options: Str) -> CommandResult { run_command("{usual} {options}") }
+pub fn run_with(options: Str) -> CommandResult { run_command("{usual} {options}") }
 
 // Writes the lists, and runs the tool on them.
-fn run_on(
+pub fn run_on(
   spelling: Str,
   answer: Str,
   dictionary: Str = "zebra\n",
@@ -37,28 +49,35 @@ fn each_page() -> Text {
   read_file(each("out/worksheet.svg", "out/key.svg")) else panic("both are saved")
 }
 
-fn anagram_note(word: Str, other: Str) -> Text {
+pub fn anagram_note(word: Str, other: Str) -> Text {
   "left out {word}: its letters also spell {other}\n"
 }
 
-fn phrase_note(phrase: Str) -> Text { "left out {phrase}: it is more than one word\n" }
+pub fn phrase_note(phrase: Str) -> Text { "left out {phrase}: it is more than one word\n" }
 
-fn character_note(word: Str) -> Text { "left out {word}: it has a character that isn't a letter\n" }
+pub fn character_note(word: Str) -> Text {
+  "left out {word}: it has a character that isn't a letter\n"
+}
 
-fn useless_note(word: Str) -> Text { "left out {word}: it has none of the answer's letters\n" }
+pub fn useless_note(word: Str) -> Text { "left out {word}: it has none of the answer's letters\n" }
 
-const garden_note: Text = anagram_note("GARDEN", "DANGER")
+pub const garden_note: Text = anagram_note("GARDEN", "DANGER")
 const lemon_note: Text = anagram_note("LEMON", "MELON")
 const too_few = "scramble: so few words can't supply the answer's letters: raise --max-words\n"
 
 // What's printed for the spelling word GO, alone and with the review word UP.
-const go_row = "OG  (G)(O)\n"
+pub const go_row = "OG  (G)(O)\n"
 const go_up_rows = "PU  (U)(P) *\nOG  (G)(O)\n"
 
 // What a run gives if it leaves some words out, and then lacks these letters.
-fn no_puzzle(notes: Str, letters: Str) -> CommandResult {
+pub fn no_puzzle(notes: Str, letters: Str) -> CommandResult {
   lacking = "scramble: the answer needs letters that the usable words can't supply: {letters}\n"
   CommandResult { exit_code: 1, stderr: notes + lacking }
+}
+
+fn expect_refusal(result: CommandResult, message: Str) {
+  expect result.exit_code == 2 and result.stdout == ""
+  expect result.stderr.contains(message)
 }
 
 test "it prints the puzzle, and what it left out" with scenarios {
@@ -90,208 +109,6 @@ test "it says when it gave up, and finds the puzzle with more steps or words" wi
     expect run_with("-a abcdef -n 2").stdout.lines().size == 2
     expect run_with("-a abcdef -n 3 --max-steps 0").stdout.lines().size == 3
     expect run_with("-a abcdef --max-steps 0").stdout.lines().size == 5
-  })
-}
-
-test "a word with punctuation inside is left out whole, and no piece of it is used" with scenarios {
-  with_tool(() => {
-    word = each("couldn´t", "co–operate", "colo(u)r", "nap/kin")
-    write_file("words", "frog {word}")
-    result = run_with("-a 'No'")
-    expect result.exit_code == 1 and result.stdout == ""
-    expect result.stderr.starts_with(character_note(characters.capitals(word)))
-  })
-}
-
-test "each part of a divided word, in either list, rules out its anagrams" with scenarios {
-  with_tool(() => {
-    result = run_on("frog garden listen peril/danger", "Nor", dictionary: "silent/SM")
-    expect result.stderr.starts_with(garden_note + anagram_note("LISTEN", "SILENT"))
-  })
-}
-
-test "a dash that's typed as two hyphens doesn't hide an anagram" with scenarios {
-  with_tool(() => {
-    expect run_on("garden\n", "Red", dictionary: "danger--a peril\n")
-      == no_puzzle(garden_note, "D, E, R")
-    expect run_on("garden\ndanger--a peril\n", "Red")
-      == no_puzzle(garden_note + phrase_note("DANGER--A PERIL"), "D, E, R")
-  })
-}
-
-test "a word with an apostrophe is left out, and rules out its anagrams" with scenarios {
-  with_tool(() => {
-    result = run_on("frog girls' 'tween shouldnʼt sit", "Fʼr", dictionary: "it´s")
-    expect result.stderr == """
-      left out GIRLS': it has a character that isn't a letter
-      left out 'TWEEN: it has a character that isn't a letter
-      left out SHOULDNʼT: it has a character that isn't a letter
-      left out SIT: its letters also spell ITS
-
-      """
-    expect result.stdout.words().last() == "(F)(R)OG"
-    expect read_file("out/worksheet.svg")?.count("<circle") == 4
-  })
-}
-
-test "a phrase or a heading is left out whole, and no piece of it is used" with scenarios {
-  with_tool(() => {
-    notes = ["WEEK 3 SPELLING LIST", "ICE CREAM", "NEW YORK"].map(phrase_note).join("")
-    expect run_on("Week 3 spelling list\n1. ice cream\n2. New  York\n3. monkey\n", "Cry")
-      == no_puzzle(notes, "C, R")
-    expect run_on("Week 3\n1. go\n", "Ego") == no_puzzle(phrase_note("WEEK 3"), "E")
-    expect run_on("1. hot dog\n2. go *\n", "Go!")
-      == CommandResult { stdout: go_row, stderr: phrase_note("HOT DOG") }
-  })
-}
-
-// Each has one O, and no anagram, so an answer of Os counts the words that can be used.
-const o_words: List<Text> = ["frog", "Pony", "COW", "go", "señor"]
-
-const entry_ends: List<Text> = [
-  "\n",
-  "\r\n",
-  "\r",
-  "\u{b}",
-  "\u{2028}",
-  ",",
-  ", ",
-  ";",
-  "、",
-  "\t",
-  "\n\n",
-  "\n12\n",
-]
-
-// Returns an entry as a teacher might type it, and its words and signs from the first word on.
-fn draw_entry(edit rng: Rng) -> (Text, List<Text>) {
-  var runs: List<Text> = [pick(o_words, edit rng)]
-  for _ in 0..rng.below(3) { runs.push(pick(o_words + ["3", "(٣)", "*", "--"], edit rng)) }
-
-  var typed = pick(["", " ", "1. ", "• ", "- 2) "], edit rng)
-  for run in runs {
-    typed.add(run + pick([" ", "  ", "\u{a0}", "\u{3000}"], edit rng))
-  }
-
-  (if rng.below(2) == 0 { typed } else { unicode.trim(typed) }, runs.map(run => unicode.upper(run)))
-}
-
-fn pick(choices: [Text], edit rng: Rng) -> Text { choices[rng.below(choices.size)] }
-
-test "the usable words are just those that are an entry on their own" (seed: u32) with scenarios {
-  var rng = random.new(seed), list = "", alone = Set<Text>(), phrases = Set<Text>()
-  for _ in 0..2 + rng.below(5) {
-    (typed, runs) = draw_entry(edit rng)
-    list.add(typed + pick(entry_ends, edit rng))
-    is_alone = runs[1..].all(run => run is "*" | "--")
-    _ = if is_alone { alone.add(runs[0]) } else { phrases.add(runs.join(" ")) }
-  }
-
-  with_tool(() => {
-    notes = phrases.keys().map(phrase_note).join("")
-    expect run_on(list, "O".repeat(alone.size + 1)) == no_puzzle(notes, "O")
-    if alone.is_empty() { return }
-
-    rows = run_on(list, "O".repeat(alone.size)).stdout.lines()
-    expect Set.of(rows.map(row => row.words().list()[1].replace("(O)", "O"))) == alone
-  })
-}
-
-test "spaces separate the words of a list's only entry" with scenarios {
-  with_tool(() => {
-    expect run_on(each("\nup go\n\n", "1.\tup go,\n---\n2."), "Go!")
-      == CommandResult { stdout: go_row, stderr: useless_note("UP") }
-  })
-}
-
-test "a phrase rules out anagrams by each of its words, and by all its letters" with scenarios {
-  with_tool(() => {
-    phrase = each("danger zone", "no danger/peril", "dan/ger zone", "dan ger")
-    expect run_on("garden, {phrase}\n", "Red")
-      == no_puzzle(garden_note + phrase_note(phrase.upper_ascii()), "D, E, R")
-    expect run_on("alto\ta lot\n", "Lo")
-      == no_puzzle(anagram_note("ALTO", "ALOT") + phrase_note("A LOT"), "L, O")
-  })
-}
-
-test "spaces separate the dictionary's words" with scenarios {
-  with_tool(() => {
-    expect run_on("alto\ngarden\n", "Log", dictionary: "a lot\ndanger zone\n")
-      == no_puzzle(garden_note, "G")
-  })
-}
-
-test "a dictionary word with syllable marks rules out its anagram" with scenarios {
-  with_tool(() => {
-    mark = each("·", "•", "*", ".", "/")
-    expect run_on("garden\n", "Red", dictionary: "dan{mark}ger\nze{mark}bra\n")
-      == no_puzzle(garden_note, "D, E, R")
-    expect run_on("dream\n", "Red", dictionary: "ear/DM\n")
-      == no_puzzle(anagram_note("DREAM", "EARDM"), "D, E, R")
-  })
-}
-
-test "a stress mark doesn't hide an anagram" with scenarios {
-  with_tool(() => {
-    expect run_on("garden\ngo\n", "Go!", dictionary: "ˈdan-ger\n")
-      == CommandResult { stdout: go_row, stderr: garden_note }
-  })
-}
-
-test "a word with marks rules out its anagram when it's joined to another" with scenarios {
-  with_tool(() => {
-    expect run_on("garden\n", "Red", dictionary: each("dan·ger/SM\n", "danˈger--a peril\n"))
-      == no_puzzle(garden_note, "D, E, R")
-    expect run_on("garden\ngo\n", "Go!", dictionary: "dan·ger/SM\n")
-      == CommandResult { stdout: go_row, stderr: garden_note }
-  })
-}
-
-test "a word loses a number after a dash, and a hyphen at its start" with scenarios {
-  with_tool(() => {
-    expect run_on("go–19\n-up\naa\n", "Go up!") == CommandResult {
-      stdout: "PU  (U)(P)\nOG  (G)(O)\n",
-      stderr: "left out AA: its letters have only one order\n",
-    }
-  })
-}
-
-test "an accented letter doesn't supply the plain one" with scenarios {
-  with_tool(() => { expect run_on("café\n", "Face") == no_puzzle("", "E") })
-}
-
-test "a stress mark gets no box" with scenarios {
-  with_tool(() => {
-    expect run_on("ˈgo\nbeˈgin\n", each("Go!", "ˈGo!"))
-      == CommandResult { stdout: go_row, stderr: character_note("BEˈGIN") }
-    expect read_file("out/worksheet.svg")?.count("<circle") == 4
-  })
-}
-
-test "a word with a raised, lowered or wide digit is left out, and shown with it" with scenarios {
-  with_tool(() => {
-    expect run_on("CO₂\n", "Co") == no_puzzle(character_note("CO₂"), "C, O")
-    expect run_on("cm²\n", "Cm") == no_puzzle(character_note("CM²"), "C, M")
-    expect run_on("{each("１．", "①")}go\n２nd\n", "Go!")
-      == CommandResult { stdout: go_row, stderr: character_note("２ND") }
-  })
-}
-
-test "the review list rules out anagrams, even when none of its words is needed" with scenarios {
-  with_tool(() => {
-    entry = each("danger", "danger zone", "dan ger", "peril/danger", "danger--a peril")
-    expect run_on("garden\ngo\n", "Go!", review: "dog\n{entry}\nago\n")
-      == CommandResult { stdout: go_row, stderr: garden_note }
-  })
-}
-
-test "a divided dictionary word's joined letters are named only if no other anagram is listed"
-    with scenarios {
-  with_tool(() => {
-    expected = CommandResult { stdout: go_row, stderr: anagram_note("DREAM", "ARMED") }
-
-    expect run_on("dream\ngo\n", "Go!", dictionary: "ear/DM\narmed/S\n") == expected
-    expect run_on("dream\ngo\n", "Go!", dictionary: "ear/DM\n", review: "armed\n") == expected
   })
 }
 
@@ -434,11 +251,6 @@ test "a word that gets no hint has no message or underline, and the line about h
     page = each_page()
     expect page.count("underline") == 1 and page.contains(">An underlined letter is")
   })
-}
-
-fn expect_refusal(result: CommandResult, message: Str) {
-  expect result.exit_code == 2 and result.stdout == ""
-  expect result.stderr.contains(message)
 }
 
 test "it refuses bad options and lists" with scenarios {
@@ -623,17 +435,6 @@ test "it saves a worksheet and a key, and the same ones each time" with scenario
 
     expect run_with("-a 'For us!' -t 'Week 3'").exit_code == 0
     expect saved() == (worksheet, key)
-  })
-}
-
-const sample_words: [u8] = embed "../samples/spelling.txt"
-const sample_dictionary: [u8] = embed "../samples/dictionary.txt"
-
-fn with_samples(scene: fn()) {
-  with_tool(() => {
-    write_file("words", sample_words)
-    write_file("dict", sample_dictionary)
-    scene()
   })
 }
 

@@ -15,7 +15,7 @@ pub fn with_tool(scene: fn()) {
 const sample_words: [u8] = embed "../samples/spelling.txt"
 const sample_dictionary: [u8] = embed "../samples/dictionary.txt"
 
-fn with_samples(scene: fn()) {
+pub fn with_samples(scene: fn()) {
   with_tool(() => {
     write_file("words", sample_words)
     write_file("dict", sample_dictionary)
@@ -42,10 +42,10 @@ pub fn run_on(
   run_with("--review review -a '{answer}' {options}")
 }
 
-fn saved() -> (Text?, Text?) { (read_file("out/worksheet.svg"), read_file("out/key.svg")) }
+pub fn saved() -> (Text?, Text?) { (read_file("out/worksheet.svg"), read_file("out/key.svg")) }
 
 // The test goes on once with the saved worksheet, and once with the key.
-fn each_page() -> Text {
+pub fn each_page() -> Text {
   read_file(each("out/worksheet.svg", "out/key.svg")) else panic("both are saved")
 }
 
@@ -63,11 +63,11 @@ pub fn useless_note(word: Str) -> Text { "left out {word}: it has none of the an
 
 pub const garden_note: Text = anagram_note("GARDEN", "DANGER")
 const lemon_note: Text = anagram_note("LEMON", "MELON")
-const too_few = "scramble: so few words can't supply the answer's letters: raise --max-words\n"
+pub const too_few = "scramble: so few words can't supply the answer's letters: raise --max-words\n"
 
 // What's printed for the spelling word GO, alone and with the review word UP.
 pub const go_row = "OG  (G)(O)\n"
-const go_up_rows = "PU  (U)(P) *\nOG  (G)(O)\n"
+pub const go_up_rows = "PU  (U)(P) *\nOG  (G)(O)\n"
 
 // What a run gives if it leaves some words out, and then lacks these letters.
 pub fn no_puzzle(notes: Str, letters: Str) -> CommandResult {
@@ -109,147 +109,6 @@ test "it says when it gave up, and finds the puzzle with more steps or words" wi
     expect run_with("-a abcdef -n 2").stdout.lines().size == 2
     expect run_with("-a abcdef -n 3 --max-steps 0").stdout.lines().size == 3
     expect run_with("-a abcdef --max-steps 0").stdout.lines().size == 5
-  })
-}
-
-test "as few review words as possible fill in the missing letters, and are starred" with scenarios {
-  with_tool(() => {
-    review = each("up\n", "1. us\n2. go\n3. pa\n4. up\n", "us up pa")
-    expect run_on("go\n", "Go up!", review: review) == CommandResult { stdout: go_up_rows }
-  })
-}
-
-test "review words stand in when the spelling words would be too many" with scenarios {
-  with_tool(() => {
-    expect run_on("go\nus\npa\n", "Go up!", review: "up\n", options: "-n 2")
-      == CommandResult { stdout: go_up_rows }
-    expect not run_on("go\nus\npa\n", "Go up!", review: "up\n", options: "-n 3").stdout
-      .contains("*")
-
-    expect run_on("go\nus\npa\n", "Go up!", review: "up\n", options: "-n 1")
-      == CommandResult { exit_code: 1, stderr: too_few }
-  })
-}
-
-test "a word in both lists gives its letters once" with scenarios {
-  with_tool(() => {
-    expect run_on("go\n", "Pop gong", review: "up\ngo\n") == no_puzzle("", "G, N, O, P")
-  })
-}
-
-test "a review entry that's left out is reported only if it has a missing letter" with scenarios {
-  with_tool(() => {
-    expect run_on("go\n", "Go cup", review: "up\nice cream\n")
-      == no_puzzle(phrase_note("ICE CREAM"), "C")
-
-    spelling = "go\nhot dog\nice cream\n"
-    review = "up\ncan't\nhot pot\nIce  Cream\ncat\nact\ncan't\nzoo\nhe\n"
-    notes = phrase_note("HOT DOG") + phrase_note("ICE CREAM")
-    review_notes = """
-      left out CAN'T: it has a character that isn't a letter
-      left out CAT: its letters also spell ACT
-      left out ACT: its letters also spell CAT
-
-      """
-    expect run_on(spelling, "Go cup", review: review) == no_puzzle(notes + review_notes, "C")
-    expect run_on(spelling, "Go up", review: review)
-      == CommandResult { stdout: go_up_rows, stderr: notes }
-    expect run_on(spelling, "Go up", review: review, options: "-n 1").stderr.count("left out") == 2
-  })
-}
-
-test "a word that the spelling list can't supply is a review word" with scenarios {
-  with_tool(() => {
-    entry = each("U'P", "UP HIGH")
-    expect run_on("go\n{entry}\n", "Go up!", review: "up\n").stdout == go_up_rows
-  })
-}
-
-test "a sheet with no spelling word is refused" with scenarios {
-  with_tool(() => {
-    refusal = "scramble: the sheet would have none of the spelling words\n"
-    expect run_on("go\n", "Up!", review: "up\n")
-      == CommandResult { exit_code: 1, stderr: useless_note("GO") + refusal }
-    expect run_on("us\n", "Up!", review: "up\n", options: "-n 1")
-      == CommandResult { exit_code: 1, stderr: refusal }
-    expect saved() == (none, none)
-
-    // UP has all the letters, but has to share them.
-    expect run_on("us\n", "Up!", review: "up\n").stdout == "PU  U(P) *\nSU  (U)S\n"
-  })
-}
-
-test "it says when the steps ran out before the fewest review words were settled" with scenarios {
-  with_tool(() => {
-    review = "abde abc def cd fe"
-    settled = run_on("gh\n", "abcdefg", review: review)
-    expect settled.stdout.count("*") == 2 and settled.stderr == ""
-
-    // The search starts with ABDE, which ends up with no circle, and has no steps to go back on it.
-    hurried = run_on("gh\n", "abcdefg", review: review, options: "--max-steps 0 -t Hurried")
-    expect hurried.exit_code == 0 and hurried.stdout.count("*") == 2
-    expect hurried.stderr == "there may be a sheet with fewer review words: raise --max-steps\n"
-    expect read_file("out/key.svg")?.contains(">Hurried<") == true
-
-    gave_up = run_on("gh\n", "abcdefg", review: review, options: "--max-steps 0 -n 3")
-    expect gave_up.exit_code == 1 and gave_up.stderr.starts_with("scramble: gave up looking")
-  })
-}
-
-test "with --hint, each scramble begins with its word's first letter" with scenarios {
-  with_tool(() => {
-    (spelling, answer, options, stdout) = each(
-      ("cat\n", "Cat!", "", "CTA  (C)(A)(T)\n"),
-      ("cat\ndog\n", "Cat, dog", "-s 7", "DGO  (D)(O)(G)\nCTA  (C)(A)(T)\n"),
-      ("eel\n", "L", "", "ELE  EE(L)\n"),
-      ("été\n", "T", "", "ÉÉT  É(T)É\n"),
-    )
-    expect run_on(spelling, answer, options: "--hint {options}") == CommandResult { stdout }
-    expect run_on("cub\ncat\ntoy\n", "At", options: "--hint -n 1")
-      == CommandResult { stdout: "CTA  C(A)(T)\n", stderr: useless_note("CUB") }
-  })
-}
-
-test "the pages have an underline, and a line about it, only with --hint" with scenarios {
-  with_tool(() => {
-    option = each("", "--hint")
-    expect run_on("eel\n", "L", options: option).exit_code == 0
-    page = each_page()
-    expect page.count("underline") == if option == "" { 0 } else { 2 }
-  })
-}
-
-test "a review word gets a hint too" with scenarios {
-  with_tool(() => {
-    expect run_on("cat\n", "Cat, pig", review: "pig\n", options: "--hint")
-      == CommandResult { stdout: "PGI  (P)(I)(G) *\nCTA  (C)(A)(T)\n" }
-  })
-}
-
-test "--hint doesn't change what's left out or refused" with scenarios {
-  with_tool(() => {
-    expect run_on("cat\n", "Cup", options: "--hint") == no_puzzle("", "P, U")
-    expect saved() == (none, none)
-    expect run_on("cat\npit\n", "It", dictionary: "act\nzebra\n", options: "--hint")
-      == CommandResult { stdout: "PTI  P(I)(T)\n", stderr: anagram_note("CAT", "ACT") }
-  })
-}
-
-test "a word that a hint would spell out keeps its plain scramble" (seed: u8) with scenarios {
-  with_tool(() => {
-    word = each("go", "egg", "zoo", "brrr")
-    plain = run_on(word, word, options: "-s {seed}")
-    expect plain.exit_code == 0
-    expect run_on(word, word, options: "-s {seed} --hint") == plain
-  })
-}
-
-test "a word that gets no hint has no message or underline, and the line about hints stays"
-    with scenarios {
-  with_tool(() => {
-    expect run_on("go\n", "Go!", options: "--hint") == CommandResult { stdout: go_row }
-    page = each_page()
-    expect page.count("underline") == 1 and page.contains(">An underlined letter is")
   })
 }
 
@@ -449,40 +308,6 @@ test "each seed gives a sheet of its own, the same each time, and the default is
     expect made[0] == made[1] and made[2] == made[3]
     expect Set.of(made.map(sheet => sheet.0)).size == 3
     expect Set.of(made.map(sheet => sheet.1)).size == 3
-  })
-}
-
-test "a review list that isn't needed doesn't change the sheet" (seed: u8) with scenarios {
-  with_samples(() => {
-    write_file("review", "gummy\nbear\nmagma\n")
-    options = "-a 'A gummy bear!' -s {seed} {each("", "-n 4")}"
-    alone = (run_with(options), saved())
-    expect alone.0.exit_code == 0
-    expect (run_with("{options} --review review"), saved()) == alone
-  })
-}
-
-const sample_review: [u8] = embed "../samples/review.txt"
-
-// Returns the printed words, with their circles and stars, and without their scrambles.
-fn solutions(result: CommandResult) -> List<Text> {
-  result.stdout.lines().map(line => line.words().list()[1..].join(" "))
-}
-
-test "a hinted sheet has the plain one's words, order, circles and stars" (seed: u8)
-    with scenarios {
-  with_samples(() => {
-    write_file("review", sample_review)
-    riddle = each("-a 'A gummy bear!'", "-a 'A drizzly bear!' --review review -n 5")
-    plain = run_with("{riddle} -s {seed}")
-    hinted = run_with("{riddle} -s {seed} --hint")
-    expect plain.exit_code == 0 and hinted == CommandResult { ..plain, stdout: hinted.stdout }
-    expect solutions(hinted) == solutions(plain)
-    for i, line in hinted.stdout.lines() {
-      expect line[0] == solutions(plain)[i].trim_prefix("(")[0]
-    }
-
-    expect run_with("{riddle} -s {seed} --hint") == hinted
   })
 }
 

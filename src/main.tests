@@ -115,7 +115,7 @@ test "it says when it gave up, and finds the puzzle with more steps or words" wi
   })
 }
 
-test "of all characters, just the letters of those scripts make an answer be refused" {
+test "of all characters, just the letters of right-to-left scripts get an answer refused" {
   for code in 0..0x20000 {
     c = Char.of(u32(code)) else continue
     is_refused = unicode.is_letter(c) and is_in_right_to_left_block(code)

@@ -7,7 +7,6 @@ import ../helpers { pick }
 import ../main {
   character_note, go_row, no_puzzle, phrase_note, run_on, run_with, useless_note, with_tool,
 }
-import ../words { spell }
 
 // Each has one O, and no anagram, so an answer of Os counts the words that can be used.
 const o_words: List<Text> = ["frog", "Pony", "COW", "go", "señor"]

@@ -70,8 +70,9 @@ test "the hinted pages show the printed scrambles, with their first letters unde
 test "it exits with 3 if it can't save" with scenarios {
   with_tool(() => {
     write_file("out", "a file is in the way")
-    result = if each(false, true) { run_on("go\n", "Go!") } else { run_with("-a fun") }
-    expect result.exit_code == 3 and result.stdout == ""
+    for result in [run_with("-a fun"), run_on("go\n", "Go!")] {
+      expect result.exit_code == 3 and result.stdout == ""
+    }
   })
 }
 

@@ -4,7 +4,6 @@ import ../main {
   go_up_rows, no_puzzle, phrase_note, run_on, run_with, saved, too_few, useless_note, with_samples,
   with_tool,
 }
-import ../words { spell }
 
 test "as few review words as possible fill in the missing letters, and are starred" with scenarios {
   with_tool(() => {

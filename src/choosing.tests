@@ -1,6 +1,6 @@
 import random
 import ./cells { letters_of }
-import ./lists { parse_dictionary }
+import ./helpers { has_all, read_words }
 import ./words { spell }
 
 // Returns the chosen review words, and how many are known to be needed.
@@ -12,7 +12,7 @@ fn reviewed(
   max_steps: Int = 1000,
   seed: Int = 1,
 ) -> (Text, Int)? {
-  pool = parse_dictionary("{spelling} {review}").map(entry => entry.letters)
+  pool = read_words("{spelling} {review}")
   first_review = spelling.words().count()
   choice = try choose(pool, first_review, letters_of(answer), max_words, max_steps, seed)
   chosen = choice.chosen.filter(word => word >= first_review).sorted()
@@ -105,9 +105,4 @@ test "it needs as few review words as a search of all sets of words does" (seed:
   used = choice.chosen.count(i => i >= first_review)
   expect choice.least_review <= fewest <= used
   if max_steps >= 12 { expect choice.least_review == used }
-}
-
-fn has_all(chosen: [Word], answer: [Char]) -> Bool {
-  letters = chosen.flat_map(word => word)
-  answer.all(letter => letters.count(c => c == letter) >= answer.count(c => c == letter))
 }

@@ -1,6 +1,6 @@
 import random
 import ./cells { letters_of }
-import ./lists { parse_dictionary }
+import ./helpers { has_all, read_words }
 import ./words { spell }
 
 fn found(list: Str, answer: Str, max_words: Size, max_steps: Int = 1000) -> List<Size>? {
@@ -15,7 +15,7 @@ fn found_among(
   max_review: Size,
   max_steps: Int = 1000,
 ) -> List<Size>? {
-  candidates = parse_dictionary("{spelling} {review}").map(entry => entry.letters)
+  candidates = read_words("{spelling} {review}")
   room = Room { words: max_words, review_words: max_review, first_review: spelling.words().count() }
   var steps_left = max_steps
   (try find(candidates, letters_of(answer), room, edit steps_left)).sorted()
@@ -88,10 +88,4 @@ test "it finds a cover exactly when some set of words is one" (seed: u32) {
     expect chosen.count(i => i >= first_review) <= max_review
     expect has_all(chosen.map(i => candidates[i]), answer)
   }
-}
-
-fn has_all(chosen: [Word], answer: [Char]) -> Bool {
-  answer.all(
-    letter => chosen.sum(word => word.count(c => c == letter)) >= answer.count(c => c == letter)
-  )
 }

@@ -1,7 +1,7 @@
 import ./cells { letters_of }
-import ./lists { parse_dictionary }
+import ./helpers { read_words }
 
-fn lexicon_of(list: Str) -> Lexicon { Lexicon(parse_dictionary(list).map(entry => entry.letters)) }
+fn lexicon_of(list: Str) -> Lexicon { Lexicon(read_words(list)) }
 
 test "an anagram is found, whatever its case or punctuation" {
   lexicon = lexicon_of("listen Silent sit it's")

@@ -1,9 +1,7 @@
 import ./cells { letters_of }
-import ./lists { parse_dictionary }
+import ./helpers { read_words }
 
-fn learned(list: Str) -> Pairs {
-  Pairs.learn(parse_dictionary(list).map(entry => entry.letters))
-}
+fn learned(list: Str) -> Pairs { Pairs.learn(read_words(list)) }
 
 fn Pairs.prefers(self, easier: Str, harder: Str) -> Bool {
   @awkwardness(letters_of(easier)) < @awkwardness(letters_of(harder))

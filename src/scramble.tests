@@ -1,11 +1,9 @@
 import ./cells { letters_of }
-import ./lists { parse_dictionary }
+import ./helpers { read_words }
 import ./words { spell }
 
 const dictionary: Str = embed "../samples/dictionary.txt"
 const spelling: Str = embed "../samples/spelling.txt"
-
-fn words_in(list: Str) -> List<Word> { parse_dictionary(list).map(entry => entry.letters) }
 
 fn scrambled(word: Str, pairs: Pairs, seed: Int = 1, kept: Size = 0) -> Word {
   var rng = random.new(seed)
@@ -13,9 +11,9 @@ fn scrambled(word: Str, pairs: Pairs, seed: Int = 1, kept: Size = 0) -> Word {
 }
 
 test "the sample words are broken up, and are easier to say than most random shuffles" {
-  pairs = Pairs.learn(words_in(dictionary))
+  pairs = Pairs.learn(read_words(dictionary))
   var rng = random.new(1)
-  for word in words_in(spelling) {
+  for word in read_words(spelling) {
     order = scramble(word, pairs, edit rng)
     expect order.sorted() == word.sorted()
     expect order[0] != word[0]
@@ -32,12 +30,12 @@ test "the sample words are broken up, and are easier to say than most random shu
 }
 
 test "the dictionary decides between equally good disguises" {
-  expect spell(scrambled("abcd", Pairs.learn(words_in("bdxx xdax xxac")))) == "BDAC"
-  expect spell(scrambled("abcd", Pairs.learn(words_in("caxx xadx xxdb")))) == "CADB"
+  expect spell(scrambled("abcd", Pairs.learn(read_words("bdxx xdax xxac")))) == "BDAC"
+  expect spell(scrambled("abcd", Pairs.learn(read_words("caxx xadx xxdb")))) == "CADB"
 }
 
 test "a word with few orders still changes" (seed: u8) {
-  pairs = Pairs.learn(words_in("at egg"))
+  pairs = Pairs.learn(read_words("at egg"))
   expect spell(scrambled("at", pairs, seed)) == "TA"
   expect spell(scrambled("egg", pairs, seed)) is "GEG" | "GGE"
 }
@@ -47,24 +45,24 @@ test "a word of one letter, or of one letter repeated, can't be scrambled" {
 }
 
 test "it doesn't just write the word backward" (seed: u8) {
-  expect spell(scrambled("frog", Pairs.learn(words_in("golf for")), seed)) != "GORF"
+  expect spell(scrambled("frog", Pairs.learn(read_words("golf for")), seed)) != "GORF"
 }
 
 test "it avoids a rude word, even one that the dictionary's pairs favor" {
-  pairs = Pairs.learn(words_in(dictionary))
+  pairs = Pairs.learn(read_words(dictionary))
   for seed in 0..20 {
     expect not spell(scrambled("thunder", pairs, seed)).contains("TURD")
   }
 
-  for word in words_in(dictionary).filter(word => word.size >= 4) {
+  for word in read_words(dictionary).filter(word => word.size >= 4) {
     expect not is_rude(scrambled(spell(word), pairs), rude_fragments)
   }
 }
 
 test "behind a kept first letter, the sample words are still broken up and easy to say" {
-  pairs = Pairs.learn(words_in(dictionary))
+  pairs = Pairs.learn(read_words(dictionary))
   var rng = random.new(1)
-  for word in words_in(spelling) {
+  for word in read_words(spelling) {
     order = scramble(word, pairs, edit rng, kept: 1)
     expect order.sorted() == word.sorted()
     expect order[0] == word[0]
@@ -81,21 +79,21 @@ test "behind a kept first letter, the sample words are still broken up and easy 
 }
 
 test "a kept first letter counts in what's easy to say" {
-  expect spell(scrambled("abcde", Pairs.learn(words_in("acxx")), kept: 1)) == "ACEBD"
-  expect spell(scrambled("abcde", Pairs.learn(words_in("adxx")), kept: 1)) == "ADBEC"
+  expect spell(scrambled("abcde", Pairs.learn(read_words("acxx")), kept: 1)) == "ACEBD"
+  expect spell(scrambled("abcde", Pairs.learn(read_words("adxx")), kept: 1)) == "ADBEC"
 }
 
 test "a word with just one other order behind its first letter gets that one" (seed: u8) {
-  pairs = Pairs.learn(words_in("cat eel"))
+  pairs = Pairs.learn(read_words("cat eel"))
   expect spell(scrambled("cat", pairs, seed, kept: 1)) == "CTA"
   expect spell(scrambled("eel", pairs, seed, kept: 1)) == "ELE"
 }
 
 test "it avoids a rude word behind a kept first letter, or one that begins with it" {
-  expect not spell(scrambled("trude", Pairs.learn(words_in("turde")), kept: 1)).contains("TURD")
+  expect not spell(scrambled("trude", Pairs.learn(read_words("turde")), kept: 1)).contains("TURD")
 
-  pairs = Pairs.learn(words_in(dictionary))
-  for word in words_in(dictionary).filter(word => can_scramble(word[1..])) {
+  pairs = Pairs.learn(read_words(dictionary))
+  for word in read_words(dictionary).filter(word => can_scramble(word[1..])) {
     expect not is_rude(scrambled(spell(word), pairs, kept: 1), rude_fragments)
   }
 }

@@ -1,10 +1,10 @@
 import ./cells { letters_of }
+import ./helpers { read_words }
 import ./lists { parse_dictionary }
 
 test "each word is kept once, or left out once with its reason" {
-  spelling = parse_dictionary("listen tent don't TENT tt cow Listen net")
-  listed = (spelling + parse_dictionary("silent")).map(entry => entry.letters)
-  screened = screen(spelling, Lexicon(listed), letters_of("tea"))
+  list = "listen tent don't TENT tt cow Listen net"
+  screened = screen(parse_dictionary(list), Lexicon(read_words("{list} silent")), letters_of("tea"))
 
   expect screened.usable.map(word => spell(word)) == ["TENT", "NET"]
   expect screened.left_out.map(word => word.message()) == [

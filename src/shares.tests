@@ -1,10 +1,10 @@
 import random
 import ./cells { letters_of }
-import ./lists { parse_dictionary }
+import ./helpers { read_words }
 import ./words { spell }
 
 fn shared_out(list: Str, answer: Str, max_words: Size = 99, review: Str = "") -> List<Text> {
-  candidates = parse_dictionary("{list} {review}").map(entry => entry.letters)
+  candidates = read_words("{list} {review}")
   letters = letters_of(answer)
   var shares = Shares(candidates, letters, List.filled_by(candidates.size, word => word))
   shares.spread(max_words, list.words().count())

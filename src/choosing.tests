@@ -1,6 +1,6 @@
 import random
 import ./cells { letters_of }
-import ./helpers { has_all, read_words }
+import ./helpers { WordShape, has_all, read_words }
 import ./words { spell }
 
 // Returns the chosen review words, and how many are known to be needed.
@@ -78,9 +78,8 @@ test "the searches share the steps" {
 
 test "it needs as few review words as a search of all sets of words does" (seed: u32) {
   var rng = random.new(seed)
-  alphabet = letters_of("abcdef")
-  pool = List.filled_by(9, _ => List.filled_by(1 + rng.below(5), _ => alphabet[rng.below(6)]))
-  answer = List.filled_by(1 + rng.below(12), _ => alphabet[rng.below(6)])
+  pool = WordShape { alphabet: "ABCDEF", max_size: 5 }.words(9, edit rng)
+  answer = WordShape { alphabet: "ABCDEF", max_size: 12 }.word(edit rng)
   (first_review, max_words) = (rng.below(6), each(9, 1 + rng.below(5)))
 
   var counts = List<Int>()

@@ -1,6 +1,6 @@
 import random
 import ./cells { letters_of }
-import ./helpers { has_all, read_words }
+import ./helpers { WordShape, has_all, read_words }
 import ./words { spell }
 
 fn found(list: Str, answer: Str, max_words: Size, max_steps: Int = 1000) -> List<Size>? {
@@ -66,9 +66,8 @@ test "it takes no steps to see that so few review words can't give what's missin
 
 test "it finds a cover exactly when some set of words is one" (seed: u32) {
   var rng = random.new(seed)
-  alphabet = letters_of("abcdef")
-  candidates = List.filled_by(8, _ => List.filled_by(1 + rng.below(5), _ => alphabet[rng.below(6)]))
-  answer = List.filled_by(1 + rng.below(10), _ => alphabet[rng.below(6)])
+  candidates = WordShape { alphabet: "ABCDEF", max_size: 5 }.words(8, edit rng)
+  answer = WordShape { alphabet: "ABCDEF", max_size: 10 }.word(edit rng)
   max_words = rng.below(6)
   (first_review, max_review) = (each(8, rng.below(8)), rng.below(4))
 

@@ -1,27 +1,23 @@
-import random { Rng }
-import ./cells { letters_of }
+import random
+import ./helpers { WordShape, typed_list }
 import ./lists { parse_class_list, parse_dictionary }
 import ./puzzle
 import ./request { Request }
 import ./rows { Row }
-import ./words { Word, spell }
 
 // Short words of few letters are often anagrams, or like GO and EGG.
-fn short_words(count: Int, edit rng: Rng) -> List<Word> {
-  alphabet = letters_of("abcde")
-  List.filled_by(count, _ => List.filled_by(2 + rng.below(4), _ => alphabet[rng.below(5)]))
-}
+const short = WordShape { alphabet: "ABCDE", min_size: 2, max_size: 5 }
 
 test "hints change only the scrambles, and never show a listed word" (seed: u32) {
   var rng = random.new(seed)
-  spelling = short_words(1 + rng.below(6), edit rng)
-  review = short_words(rng.below(6), edit rng)
-  dictionary = short_words(5, edit rng)
+  spelling = short.words(1 + rng.below(6), edit rng)
+  review = short.words(rng.below(6), edit rng)
+  dictionary = short.words(5, edit rng)
   request = Request {
-    spelling: parse_class_list(spelling.map(word => spell(word)).join("\n")),
-    review: parse_class_list(review.map(word => spell(word)).join("\n")),
-    dictionary: parse_dictionary(dictionary.map(word => spell(word)).join("\n")),
-    answer: short_words(2, edit rng).flat_map(word => word),
+    spelling: parse_class_list(typed_list(spelling)),
+    review: parse_class_list(typed_list(review)),
+    dictionary: parse_dictionary(typed_list(dictionary)),
+    answer: short.words(2, edit rng).flat_map(word => word),
     max_words: each(2, 99),
     max_steps: each(Int.max_value(), 0),
     seed,

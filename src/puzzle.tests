@@ -1,4 +1,5 @@
 import ./cells { letters_of }
+import ./helpers { WordShape, typed_list }
 import ./lists { parse_class_list, parse_dictionary }
 import ./request { Request, WordCount }
 import ./rows { circled }
@@ -103,18 +104,13 @@ fn most_words(fair_words: [Word], answer: [Char], max_words: Int, givers: [Int] 
 }
 
 // Few letters make anagrams, repeats and shortages common.
-fn random_words(count: Int, edit rng: Rng) -> Text {
-  alphabet = letters_of("abcde")
-  List
-    .filled_by(count, _ => spell(List.filled_by(1 + rng.below(5), _ => alphabet[rng.below(5)])))
-    .join(" ")
-}
+const alike = WordShape { alphabet: "ABCDE", max_size: 5 }
 
 test "it keeps every rule, and uses as many words as a search of all puzzles can" (seed: u32) {
   var rng = random.new(seed)
-  spelling = random_words(1 + rng.below(7), edit rng)
-  dictionary = random_words(10, edit rng)
-  request = request_for(spelling, dictionary, random_words(1, edit rng), 1 + rng.below(5), seed)
+  spelling = typed_list(alike.words(1 + rng.below(7), edit rng), between: " ")
+  dictionary = typed_list(alike.words(10, edit rng), between: " ")
+  request = request_for(spelling, dictionary, spell(alike.word(edit rng)), 1 + rng.below(5), seed)
 
   listed = "{spelling} {dictionary}".words().map(word => word.char_list())
   fair_words = Set.of(spelling.words().map(word => word.char_list())).keys().filter(word => {
@@ -166,23 +162,25 @@ fn all_puzzles(fair_words: [Word], answer: [Char], givers: [Word] = []) -> List<
 }
 
 // Few enough of these are anagrams that most answers can be supplied.
-fn varied_words(count: Int, edit rng: Rng) -> List<Word> {
-  alphabet = letters_of("abcdefg")
-  List.filled_by(count, _ => List.filled_by(2 + rng.below(3), _ => alphabet[rng.below(7)]))
-}
+const varied = WordShape { alphabet: "ABCDEFG", min_size: 2, max_size: 4 }
 
 test "review words are used, or refused, just as a list of all puzzles says" (seed: u32) {
   var rng = random.new(seed)
-  spelling = varied_words(1 + rng.below(4), edit rng)
-  review = varied_words(1 + rng.below(6), edit rng) + spelling.first_items(rng.below(2))
-  dictionary = varied_words(2, edit rng)
-  answer = varied_words(2, edit rng).flat_map(word => word)[rng.below(4)..].first_items(6)
+  spelling = varied.words(1 + rng.below(4), edit rng)
+  review = varied.words(1 + rng.below(6), edit rng) + spelling.first_items(rng.below(2))
+  dictionary = varied.words(2, edit rng)
+  answer = varied.words(2, edit rng).flat_map(word => word)[rng.below(4)..].first_items(6)
   max_words = each(1, 2, 3, 99)
   max_steps = each(Int.max_value(), 0)
   request = Request {
-    ..request_for(spelling.map(word => spell(word)).join("\n"), "", spell(answer), max_words, seed),
-    review: parse_class_list(review.map(word => spell(word)).join("\n")),
-    dictionary: parse_dictionary(dictionary.map(word => spell(word)).join("\n")),
+    ..request_for(
+      typed_list(spelling),
+      typed_list(dictionary),
+      spell(answer),
+      max_words,
+      seed,
+      typed_list(review),
+    ),
     max_steps,
   }
 

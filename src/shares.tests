@@ -1,6 +1,6 @@
 import random
 import ./cells { letters_of }
-import ./helpers { read_words }
+import ./helpers { WordShape, read_words }
 import ./words { spell }
 
 fn shared_out(list: Str, answer: Str, max_words: Size = 99, review: Str = "") -> List<Text> {
@@ -57,8 +57,7 @@ fn least_unevenness(candidates: [Word], members: [Size], answer: [Char], givers:
 
 test "no other way to share among the same words is more even" (seed: u32) {
   var rng = random.new(seed)
-  alphabet = letters_of("abcde")
-  candidates = List.filled_by(4, _ => List.filled_by(1 + rng.below(5), _ => alphabet[rng.below(5)]))
+  candidates = WordShape { alphabet: "ABCDE", max_size: 5 }.words(4, edit rng)
   var letters = candidates.flat_map(word => word)
   rng.shuffle(edit letters)
   answer = letters.first_items(1 + rng.below(8))

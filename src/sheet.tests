@@ -1,5 +1,6 @@
 import random { Rng }
 import ./cells { letters_of }
+import ./helpers { WordShape, typed_list }
 import ./page_reader { LetterBox, measured_chars, read_page }
 
 fn row_of(word: Str, scramble: Str, circled: [Int]) -> Row {
@@ -211,22 +212,17 @@ test "a line of any one character stays in its place" {
   read_page(Sheet { ..sample(), title: line, riddle: line }.svg(:key)).expect_tidy()
 }
 
-fn random_text(chars: [Char], word_count: Int, max_size: Int, edit rng: Rng) -> Text {
-  List
-    .filled_by(
-      word_count,
-      _ => spell(List.filled_by(1 + rng.below(max_size), _ => chars[rng.below(chars.size)])),
-    )
-    .join(" ")
+fn random_text(alphabet: Str, word_count: Int, max_size: Int, edit rng: Rng) -> Text {
+  typed_list(WordShape { alphabet, max_size }.words(word_count, edit rng), between: " ")
 }
 
 test "any mix of sizes stays apart and on the page" (seed: u32) {
   var rng = random.new(seed)
-  list = random_text(letters_of("aimwé"), 1 + rng.below(25), 2 + rng.below(20), edit rng)
+  list = random_text("AIMWÉ", 1 + rng.below(25), 2 + rng.below(20), edit rng)
   sheet = Sheet {
-    title: random_text(measured_chars, rng.below(12), 12, edit rng),
-    riddle: random_text(measured_chars, 1 + rng.below(40), 12, edit rng),
-    answer: "a" + random_text("aimwé'!&4-".char_list(), rng.below(12), 2 + rng.below(20), edit rng),
+    title: random_text(spell(measured_chars), rng.below(12), 12, edit rng),
+    riddle: random_text(spell(measured_chars), 1 + rng.below(40), 12, edit rng),
+    answer: "a" + random_text("aimwé'!&4-", rng.below(12), 2 + rng.below(20), edit rng),
     rows: list.words().map(word => row_of(word, word, [0])),
   }
 
@@ -239,8 +235,8 @@ test "any mix of sizes stays apart and on the page" (seed: u32) {
 // Returns mixed text of up to several lines, and whether its first letter is Hebrew.
 fn mixed_text(edit rng: Rng) -> (Text, Bool) {
   is_hebrew = rng.below(2) == 0
-  signs = random_text("1.“(\n".char_list(), rng.below(3), 3, edit rng)
-  rest = random_text("אבab2?\n".char_list(), rng.below(30), 8, edit rng)
+  signs = random_text("1.“(\n", rng.below(3), 3, edit rng)
+  rest = random_text("אבab2?\n", rng.below(30), 8, edit rng)
   (signs + (if is_hebrew { "א" } else { "a" }) + rest, is_hebrew)
 }
 

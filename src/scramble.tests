@@ -11,17 +11,18 @@ fn scrambled(word: Str, pairs: Pairs, seed: Int = 1, kept: Size = 0) -> Word {
 }
 
 test "the sample words are broken up, and are easier to say than most random shuffles" {
+  kept: Size = each(0, 1)  // A hint keeps the first letter in place.
   pairs = Pairs.learn(read_words(dictionary))
   var rng = random.new(1)
   for word in read_words(spelling) {
-    order = scramble(word, pairs, edit rng)
+    order = scramble(word, pairs, edit rng, kept)
     expect order.sorted() == word.sorted()
-    expect order[0] != word[0]
+    expect (order[0] == word[0]) == (kept == 1)
     for i in 0..=order.size - 3 { expect not spell(word).contains(spell(order[i..i + 3])) }
 
     var easier = 0, shuffle = copy word
     for _ in 0..200 {
-      rng.shuffle(edit shuffle)
+      rng.shuffle(edit shuffle[kept..])
       if pairs.awkwardness(shuffle) < pairs.awkwardness(order) { easier += 1 }
     }
 
@@ -56,25 +57,6 @@ test "it avoids a rude word, even one that the dictionary's pairs favor" {
 
   for word in read_words(dictionary).filter(word => word.size >= 4) {
     expect not is_rude(scrambled(spell(word), pairs), rude_fragments)
-  }
-}
-
-test "behind a kept first letter, the sample words are still broken up and easy to say" {
-  pairs = Pairs.learn(read_words(dictionary))
-  var rng = random.new(1)
-  for word in read_words(spelling) {
-    order = scramble(word, pairs, edit rng, kept: 1)
-    expect order.sorted() == word.sorted()
-    expect order[0] == word[0]
-    for i in 0..=order.size - 3 { expect not spell(word).contains(spell(order[i..i + 3])) }
-
-    var easier = 0, shuffle = copy word
-    for _ in 0..200 {
-      rng.shuffle(edit shuffle[1..])
-      if pairs.awkwardness(shuffle) < pairs.awkwardness(order) { easier += 1 }
-    }
-
-    expect easier < 40
   }
 }
 

@@ -24,58 +24,49 @@
 15. Every list that I name is read, or the run is refused.
 
 ## Other rules
-- Case doesn't matter, and everything is shown in capitals. An accented letter is its own letter, so
-  É can't supply an E.
-- A spelling word with an apostrophe, a hyphen or a digit is left out, since boxes would misspell
-  it. In any list such a word still counts by its letters, so IT'S rules out SIT.
-- In the lists, a digit of any script, or a raised or lowered one, counts as 0 to 9 do, and a message
-  shows it as it was typed. So CO₂ is left out, and DANGER¹ rules out GARDEN. A script's numerals
-  count even if they aren't decimal, as Ethiopic's aren't. ①, ½ and Ⅳ aren't digits.
-- A spelling word with other punctuation inside, such as NAP/KIN or THEIR/THERE, is left out too.
+These add to what SPEC.md and README.md say.
+
+### Reading the lists
+- Numbering, bullets, brackets and other punctuation around a word are ignored, and so is a pair of
+  quotes. An apostrophe at just one end, as in GIRLS', belongs to the word.
+- Inside a word of any list, a digit doesn't divide it, so DANGER¹ rules out GARDEN. Two or more
+  hyphens in a row do, as a dash would, so DANGER--A rules it out too. A message shows either as it
+  was typed.
+- A digit of any script, or a raised or lowered one, counts as 0 to 9 do, so CO₂ is left out. A
+  script's numerals count even if they aren't decimal, as Ethiopic's aren't. ①, ½ and Ⅳ aren't
+  digits.
+- An entry's first word is its first run of non-spaces that has a letter. If a letter or a digit
+  comes after that word and a space, the entry is more than one word, so "go (2)" is left out, but
+  "go *" is GO. Such an entry rules out anagrams by each of its words, and by all its letters
+  together, so A LOT rules out ALTO.
+
+### Messages
+- An entry of several words is left out for that reason before any other. It's shown from its first
+  word on, with single spaces.
 - A message names a divided dictionary word's joined letters, such as EARDM for EAR/DM, only if no
   other anagram is listed.
-- In any list, two or more hyphens in a row count as a dash, so DANGER--A rules out GARDEN too.
-  A message shows them as they were typed.
-- Numbering, bullets, brackets, hyphens and other punctuation around a word are ignored, and so is a
-  pair of quotes. An apostrophe at just one end, as in GIRLS', belongs to the word.
-- An entry's first word is its first run of non-spaces that has a letter. If a letter or a digit of
-  any script comes after that word and a space, the entry is more than one word, and that reason
-  comes before any other. So "go (2)" is left out, but "go *" is GO.
-- Such an entry is shown from its first word on, with single spaces. It rules out anagrams by each
-  of its words, and by all its letters together, so A LOT rules out ALTO.
-- A list with no words is refused.
-- A word whose letters have only one order, or that has none of the answer's letters, is left out.
-- Only spelling and review words supply the answer's letters. If together they lack one, the run
-  fails and names it, and the dictionary doesn't make up for it.
-- The review list is read as the spelling list is, and its words are usable on the same terms. It
-  rules out anagrams even when no review word is needed.
-- A word that's usable from both lists is a spelling word. One that the spelling list has only in a
-  phrase, or with an apostrophe, is a review word.
+- Messages about review entries follow the spelling list's, in the file's order, and no entry is
+  reported twice.
+- If the steps run out before it's known whether a sheet can have a spelling word, the run gives up.
+
+### Choosing and scrambling the words
 - Review words also stand in when the spelling words have the letters, but not within `--max-words`.
-- The seed chooses between equally few review words. If the steps run out during just that choice,
-  the first such words that were found are used, with no message.
-- Beside the review words go as many spelling words as can each give a letter. The seed mixes the
-  rows of both kinds.
-- If the spelling words are enough, and the review list rules none out, the sheet is the same as
-  without `--review`.
-- A review entry that's left out is reported only when letters are lacking and it has one of them.
-  Those messages follow the spelling list's, in the file's order, and no entry is reported twice.
-- If the letters can be supplied only with no spelling word on the sheet, the run fails and says so.
-  If the steps run out before that's known, it gives up.
-- Only the answer's letters get boxes. Its digits, punctuation and emoji are printed as they are.
-- Only the letters of a right-to-left script get an answer refused, and not its digits or
-  punctuation. A script that README.md doesn't name, such as Mandaic, gets left-to-right boxes.
-- Circles are spread as evenly over the chosen words as their letters allow.
-- If the circles would spell the answer in reading order, the words are listed in reverse. They may
-  still spell it, as when the answer is the sheet's only word.
+  Beside them go as many spelling words as can each give a letter.
+- If the steps run out while the seed chooses between equally few review words, the first such words
+  that were found are used, with no message.
+- The seed mixes the rows of spelling and review words. If the circles would then spell the answer
+  in reading order, the rows are reversed. They may still spell it, as when the answer is the only
+  word.
 - Letter pairs are learned from the dictionary alone, and from a divided word's parts. Runs of three
   vowels or consonants are avoided too, where the vowels are A, E, I, O, U and Y, with or without
   accents.
-- With `--hint`, a scramble begins with its word's first letter, unless all the word's other letters
-  are the same. There's no message about such a word.
-- The instructions of a hinted sheet explain the underline, even if no word could have one.
 - A hint is kept even if every order that it leaves has a rude fragment, as with CMU.
-- The same lists, options and seed always give the same sheet.
-- A sheet is always one US Letter page, and shrinks its boxes to fit.
-- A run replaces the worksheet and key in its folder. If there's no puzzle, it leaves them alone. If
-  saving fails, the old key may be gone.
+
+### The pages
+- Only the answer's letters get boxes. Its digits, punctuation and emoji are printed as they are,
+  even those of a right-to-left script. A right-to-left script that README.md doesn't name, such as
+  Mandaic, gets left-to-right boxes.
+- The instructions of a hinted sheet explain the underline, even if no word could have one.
+- The boxes shrink to fit the page.
+- If there's no puzzle, the pages in the folder are left alone. If saving fails, the old key may be
+  gone.

@@ -1,5 +1,5 @@
 // What the teacher asks for, once the lists and the answer have been read.
-import ./lists { Entry, parts_of }
+import ./lists { Entry }
 import ./words { Word }
 
 pub type WordCount = Int where it >= 1, "must be at least 1"
